@@ -1,0 +1,74 @@
+// What a braid is made of. Places are counted from 0 at the left, and a strand is known by the
+// place where it started.
+
+pub const min_strands = 3
+pub const max_strands = 12
+
+pub type StrandCount = Int where min_strands <= it <= max_strands
+
+// Gap g is between the places g and g + 1.
+pub type Gap = Int where 0 <= it < max_strands - 1
+
+pub table Side | step: Int {
+  left         | -1
+  right        | 1
+}
+
+pub fn Side.opposite(self) -> Side {
+  if self is :left { :right } else { :left }
+}
+
+// The two strands beside a gap change places. The one that comes from the side `top` lies on top.
+pub data Crossing { gap: Gap, top: Side }
+
+pub fn Crossing.touches(self, place: Int) -> Bool { place == @gap or place == @gap + 1 }
+
+// Where the strand at `place` goes, which is also where the strand that ends there came from.
+pub fn Crossing.moved(self, place: Int) -> Int {
+  if place == @gap { @gap + 1 } else if place == @gap + 1 { @gap } else { place }
+}
+
+// The place that the upper strand comes from.
+pub fn Crossing.top_place(self) -> Int {
+  if @top is :left { @gap } else { @gap + 1 }
+}
+
+// The strand that's at `place` once these crossings have been made.
+pub spec fn strand_at(crossings: [Crossing], place: Int) -> Int {
+  last = crossings.last() else return place
+  before = crossings[..crossings.size - 1]
+  if place == last.gap {
+    strand_at(before, place + 1)
+  } else if place == last.gap + 1 {
+    strand_at(before, place - 1)
+  } else {
+    strand_at(before, place)
+  }
+}
+
+// The strands from left to right, before any crossing.
+pub fn starting_order(strands: StrandCount) -> List<Int> { List.filled_by(strands, place => place) }
+
+// Makes the crossings on a row of strands.
+pub fn reorder(edit order: List<Int>, crossings: [Crossing]) {
+  require crossings.all(crossing => crossing.gap + 1 < order.size)
+  claim order.size == old order.size
+  claim every place in 0..order.size {
+    (old order).get(strand_at(crossings, place)) == order[place]
+  }
+
+  for at, crossing in crossings {
+    invariant order.size == old order.size
+    invariant every place in 0..order.size {
+      (old order).get(strand_at(crossings[..at], place)) == order[place]
+    }
+
+    order.swap(crossing.gap, crossing.gap + 1)
+  }
+}
+
+test "a crossing swaps the strands beside its gap" {
+  var order = starting_order(4)
+  reorder(edit order, [Crossing { gap: 0, top: :left }, Crossing { gap: 1, top: :right }])
+  expect order == [1, 2, 0, 3]
+}
