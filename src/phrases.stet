@@ -1,0 +1,146 @@
+// Moves in a teacher's words, such as "take the leftmost strand over two and under one".
+import ./crossings { Side, StrandCount }
+import ./moves { Count, Leg, Level, Move }
+
+pub type PhraseError =
+  | expected(what: Text, found: Text?)
+  | no_such_strand(number: Int, strands: Int)
+  | no_direction
+  | nothing_to_go_back_from
+
+pub fn PhraseError.message(self) -> Text {
+  match self {
+    :expected(what, some(found)) => "expected {what}, but found \"{found}\""
+    :expected(what, none) => "expected {what}, but the line ends"
+    :no_such_strand(number, strands) =>
+      "there's no strand {number}, since they go from 1 to {strands}"
+    :no_direction => "say which way an inner strand goes, as in \"to the left over one\""
+    :nothing_to_go_back_from => "a strand can't go \"back\" before it has moved"
+  }
+}
+
+const cardinals: List<Text> = [
+  "one", "two", "three", "four", "five", "six", "seven", "eight", "nine", "ten", "eleven", "twelve",
+]
+
+const ordinals: List<Text> = [
+  "first", "second", "third", "fourth", "fifth", "sixth", "seventh", "eighth", "ninth", "tenth",
+  "eleventh", "twelfth",
+]
+
+// These only make a move read well, and are skipped wherever they stand.
+const fillers: List<Text> = [
+  "take", "bring", "the", "and", "then", "strand", "strands", "ribbon", "ribbons",
+]
+
+// The words of a move that haven't been read yet.
+type Words { left: Deque<Text> }
+
+fn Words.new(phrase: Str) -> Words {
+  plain = phrase.trim().trim_suffix(".").replace(",", " ").lower_ascii()
+  words = plain.words().map(word => Text(word)).filter(word => not fillers.has(word))
+  Words { left: Deque.of(words) }
+}
+
+// Reads the next word if `meaning` makes something of it.
+fn Words.read<T: Plain>(edit self, meaning: fn(Str) -> T?) -> T? {
+  found = try meaning(try @left.first())
+  @left.pop_front()
+  found
+}
+
+fn Words.skip(edit self, wanted: Str) -> Bool {
+  is_next = @left.first() is some(word) and word == wanted
+  if is_next { @left.pop_front() }
+  is_next
+}
+
+fn Words.expected(self, what: Str) -> PhraseError { :expected(what, @left.first()) }
+
+fn Words.side(edit self) -> Side {
+  @read(Side.from_name) else fail @expected("\"left\" or \"right\"")
+}
+
+fn position_in(names: [Text], word: Str) -> Int? { try names.find_where(name => name == word) + 1 }
+
+fn cardinal(word: Str) -> Int? { word.parse_digits(10) else position_in(cardinals, word) }
+
+fn count(word: Str) -> Count? { Count.of(try cardinal(word)) }
+
+table outer_side(word: Str) -> Side? {
+  "leftmost" or "left"   => :left
+  "rightmost" or "right" => :right
+  else                   => none
+}
+
+fn place_from(side: Side, number: Int, strands: StrandCount) -> Int {
+  if not (1 <= number <= strands) { fail PhraseError.no_such_strand(number, strands) }
+  if side is :left { number - 1 } else { strands - number }
+}
+
+// Reads which strand is picked up. One that's counted from a side heads away from that side unless
+// it's told otherwise, and so does an outer one.
+fn read_strand(edit words: Words, strands: StrandCount) -> (Int, Side?) {
+  if words.read(outer_side) is some(side) { return (place_from(side, 1, strands), side.opposite()) }
+
+  number = words.read(word => cardinal(word) else position_in(ordinals, word))
+    else fail words.expected(
+      "a strand, such as \"leftmost\", \"second from the right\" or \"strand 3\""
+    )
+  if words.skip("from") {
+    side = words.side()
+    return (place_from(side, number, strands), side.opposite())
+  }
+
+  heading: Side? = if number == 1 { :right } else if number == strands { :left } else { none }
+  (place_from(:left, number, strands), heading)
+}
+
+pub fn parse(phrase: Str, strands: StrandCount) -> Move {
+  claim if succeeds { 0 <= result.start < strands }
+
+  var words = Words(phrase), legs = List<Leg>()
+  (start, first_heading) = read_strand(edit words, strands)
+  var heading = first_heading
+  loop {
+    if words.skip("back") {
+      previous = legs.last() else fail PhraseError.nothing_to_go_back_from
+      heading = previous.toward.opposite()
+    } else if words.skip("to") {
+      heading = words.side()
+    } else if words.read(Side.from_name) is some(side) {
+      heading = side
+    }
+
+    level = words.read(Level.from_name) else fail words.expected("\"over\" or \"under\"")
+    passed = words.read(count) else fail words.expected("how many strands, from one up")
+    toward = heading else fail PhraseError.no_direction
+    legs.push(Leg { toward, level, count: passed })
+    if words.left.is_empty() { return Move { start, legs } }
+  }
+}
+
+// Words a move so that it can be followed without guessing, and so that `parse` reads it back.
+pub fn describe(move: Move, strands: StrandCount) -> Text {
+  var sentence = "Take the {strand_name(move.start, strands)}"
+  for at, leg in move.legs {
+    if at == 0 {
+      if 0 < move.start < strands - 1 { sentence.add(" to the {leg.toward.name}") }
+    } else {
+      sentence.add(if at == move.legs.size - 1 { " and" } else { "," })
+      if leg.toward != move.legs[at - 1].toward { sentence.add(" back") }
+    }
+
+    sentence.add(" {leg.level.name} {cardinals[leg.count - 1]}")
+  }
+
+  sentence + "."
+}
+
+fn strand_name(place: Int, strands: StrandCount) -> Text {
+  from_right = strands - 1 - place
+  if place == 0 { return "leftmost strand" }
+  if from_right == 0 { return "rightmost strand" }
+  if place <= from_right { return "{ordinals[place]} strand from the left" }
+  "{ordinals[from_right]} strand from the right"
+}

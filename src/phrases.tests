@@ -1,0 +1,67 @@
+// Parses a move on five strands, and words it again.
+fn reworded(phrase: Str) -> Text { describe(parse(phrase, 5), 5) }
+
+fn complaint(phrase: Str) -> Text {
+  _ = parse(phrase, 5) catch e { return e.message() }
+  "accepted"
+}
+
+test "a move can be a sentence or a shorthand" {
+  phrase = each(
+    "Take the leftmost strand over two and under one.",
+    "left over 2 under 1",
+    "  strand 1 to the right OVER two strands, then under one ",
+    "the first from the left over 2, right under 1",
+  )
+
+  expect parse(phrase, 5) == Move {
+    start: 0,
+    legs: [
+      Leg { toward: :right, level: :over, count: 2 },
+      Leg { toward: :right, level: :under, count: 1 },
+    ],
+  }
+}
+
+test "a strand heads away from the side that it's counted from, until it's turned" {
+  expect reworded("second from the right over 1")
+    == "Take the second strand from the right to the left over one."
+  expect reworded("4 from left over 1")
+    == "Take the second strand from the right to the right over one."
+  expect reworded("strand 5 under 4") == "Take the rightmost strand under four."
+  expect reworded("strand 3 left under 2")
+    == "Take the third strand from the left to the left under two."
+  expect reworded("right under 3 back over 1 under 1 left over 1")
+    == "Take the rightmost strand under three, back over one, under one and back over one."
+}
+
+test "a move that can't be followed is explained" {
+  expect complaint("strand 3 over 1")
+    == "say which way an inner strand goes, as in \"to the left over one\""
+  expect complaint("strand 6 over 1") == "there's no strand 6, since they go from 1 to 5"
+  expect complaint("strand 0 over 1") == "there's no strand 0, since they go from 1 to 5"
+  expect complaint("left back over 1") == "a strand can't go \"back\" before it has moved"
+  expect complaint("left") == "expected \"over\" or \"under\", but the line ends"
+  expect complaint("left over 1 twice") == "expected \"over\" or \"under\", but found \"twice\""
+  expect complaint("left over 0") == "expected how many strands, from one up, but found \"0\""
+  expect complaint("left over -1") == "expected how many strands, from one up, but found \"-1\""
+  expect complaint("second from top over 1") == "expected \"left\" or \"right\", but found \"top\""
+  expect complaint("hello").starts_with("expected a strand")
+}
+
+type SmallCount = Int where 1 <= it <= 11
+
+test "a described move reads back the same" (
+  strands: StrandCount,
+  pick: u8,
+  stretches: List<(Side, Level, SmallCount)>,
+) {
+  var move = Move { start: Int(pick) % strands, legs: [] }
+  for (toward, level, passed) in stretches {
+    move.legs.push(Leg { toward, level, count: passed })
+    _ = move.expand(strands) catch _ { _ = move.legs.pop() }
+  }
+
+  if move.legs.is_empty() { return }
+  expect parse(describe(move, strands), strands) == move
+}
