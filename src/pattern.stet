@@ -1,0 +1,97 @@
+// A pattern file: the ribbons, and one cycle of moves.
+import colors { Color }
+import unicode
+import ./crossings { Crossing, StrandCount, max_strands, min_strands }
+import ./moves { Move, OffTheEdge }
+import ./phrases { PhraseError }
+
+// `name` is the color as the teacher wrote it.
+pub data Ribbon { name: Text, color: Color }
+pub type Ribbons = List<Ribbon> where min_strands <= it.size <= max_strands
+
+pub data Step { move: Move, crossings: List<Crossing> }
+
+pub data Pattern { title: Text?, ribbons: Ribbons, steps: List<Step> }
+
+pub fn Pattern.strands(self) -> StrandCount { @ribbons.size }
+
+// Every crossing that the hands make in one cycle.
+pub fn Pattern.cycle(self) -> List<Crossing> { @steps.flat_map(step => step.crossings) }
+
+// A mistake with no line is about the pattern as a whole.
+pub data Mistake { line: Int?, message: Text }
+
+pub fn Mistake.explain(self) -> Text {
+  if @line is some(number) { "line {number}: {@message}" } else { @message }
+}
+
+fn parse_ribbon(name: Str, line: Int) -> Ribbon {
+  color = colors.parse(name) else colors.parse(name.replace(" ", "")) else fail Mistake {
+    line,
+    message: "\"{name}\" isn't a color: write names such as teal or codes such as #1a7f8c, with commas between them",
+  }
+
+  if color.alpha() != 255 {
+    fail Mistake { line, message: "\"{name}\" is see-through, which would hide what lies on top" }
+  }
+
+  Ribbon { name, color }
+}
+
+fn parse_ribbons(names: Str, line: Int) -> Ribbons {
+  ribbons = names.split(',').map(name => parse_ribbon(unicode.trim(name), line))
+  if not (min_strands <= ribbons.size <= max_strands) {
+    fail Mistake {
+      line,
+      message: "a plait has {min_strands} to {max_strands} strands, but this has {ribbons.size}",
+    }
+  }
+
+  ribbons
+}
+
+fn parse_step(phrase: Str, strands: StrandCount, line: Int) -> Step {
+  move = phrases.parse(phrase, strands) catch e { fail Mistake { line, message: e.message() } }
+  crossings = move.expand(strands) catch e {
+    fail Mistake {
+      line,
+      message: "the strand can't go {e.leg.level.name} {e.leg.count}, since it has {e.room} to its {e.leg.toward.name}",
+    }
+  }
+
+  Step { move, crossings }
+}
+
+pub fn parse(source: Str) -> Pattern {
+  var title: Text? = none, ribbons: Ribbons? = none, steps = List<Step>()
+  for index, untrimmed in source.lines() {
+    line = index + 1
+    text = unicode.trim(untrimmed)
+    if text.is_empty() or text.starts_with("#") { continue }
+
+    (label, some(value)) = text.cut(':') else {
+      known = ribbons else fail Mistake { line, message: no_colors }
+      steps.push(parse_step(text, known.size, line))
+      continue
+    }
+
+    match label.trim().lower_ascii() {
+      "title" if title is none => title = unicode.trim(value)
+      "colors" if ribbons is none => ribbons = parse_ribbons(value, line)
+      "title" | "colors" => fail Mistake { line, message: "\"{label}:\" is given twice" }
+      else => fail Mistake {
+        line,
+        message: "expected \"title:\" or \"colors:\", but found \"{label}:\"",
+      }
+    }
+  }
+
+  known = ribbons else fail Mistake { line: none, message: no_colors }
+  if steps.is_empty() {
+    fail Mistake { line: none, message: "the pattern has no moves" }
+  }
+
+  Pattern { title, ribbons: known, steps }
+}
+
+const no_colors = "the ribbons come before the moves, on a line such as \"colors: red, gold, teal\""

@@ -1,0 +1,54 @@
+const sample = """
+  # The one that everyone learns first.
+  Title: Plait: three strands
+  colors: red, Light Blue, #f00
+
+  left over one
+  right over one
+  """
+
+fn complaint(source: Str) -> Text {
+  _ = parse(source) catch e { return e.explain() }
+  "accepted"
+}
+
+test "a pattern has a title, ribbons and moves" {
+  pattern = parse(each(sample, "\u{feff}" + sample.replace("\n", "\r\n")))
+  expect pattern.title == "Plait: three strands"
+  expect pattern.ribbons.map(ribbon => ribbon.name) == ["red", "Light Blue", "#f00"]
+  expect pattern.ribbons[0].color == pattern.ribbons[2].color
+  expect pattern.cycle() == [Crossing { gap: 0, top: :left }, Crossing { gap: 1, top: :right }]
+}
+
+test "a plait has three to twelve strands" {
+  strands = each(1..=13)
+  source = "colors: red" + ", red".repeat(strands - 1) + "\nleft over 1"
+  expect complaint(source)
+    == if 3 <= strands <= 12 {
+      "accepted"
+    } else {
+      "line 1: a plait has 3 to 12 strands, but this has {strands}"
+    }
+}
+
+test "a mistake is reported with its line" {
+  three = "colors: red, tan, blue\n"
+  expect complaint("") == no_colors
+  expect complaint("\nleft over 1\n" + three) == "line 2: {no_colors}"
+  expect complaint(three) == "the pattern has no moves"
+  expect complaint(three + three) == "line 2: \"colors:\" is given twice"
+  expect complaint("title: a\ntitle: b") == "line 2: \"title:\" is given twice"
+  expect complaint("size: 3") == "line 1: expected \"title:\" or \"colors:\", but found \"size:\""
+  expect complaint("colors: red tan blue").starts_with("line 1: \"red tan blue\" isn't a color")
+  expect complaint("colors: red, , blue").starts_with("line 1: \"\" isn't a color")
+  expect complaint("colors: red, #0008, blue").starts_with("line 1: \"#0008\" is see-through")
+  expect complaint(three + "left over")
+    == "line 2: expected how many strands, from one up, but the line ends"
+  expect complaint(three + "\nleft over 1 under 2")
+    == "line 3: the strand can't go under 2, since it has 1 to its right"
+}
+
+test "a damaged pattern is read or refused, without a panic" (position: u16, piece: Text) {
+  at = Int(position) % sample.size
+  _ = complaint(sample[..at] + piece + sample[at + 1..])
+}
