@@ -33,6 +33,9 @@ pub fn Crossing.top_place(self) -> Int {
   if @top is :left { @gap } else { @gap + 1 }
 }
 
+// Crossings that share no place are independent: they can be made in either order, or side by side.
+pub fn Crossing.is_apart_from(self, other: Crossing) -> Bool { (@gap - other.gap).abs() >= 2 }
+
 // The strand that's at `place` once these crossings have been made.
 pub spec fn strand_at(crossings: [Crossing], place: Int) -> Int {
   last = crossings.last() else return place

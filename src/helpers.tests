@@ -13,3 +13,28 @@ pub fn word(letters: [Int]) -> List<Crossing> {
 pub fn fitted(strands: StrandCount, picks: [(u8, Side)]) -> List<Crossing> {
   picks.map(((pick, top)) => Crossing { gap: Int(pick) % (strands - 1), top })
 }
+
+pub fn times(cycle: [Crossing], cycles: Int) -> List<Crossing> {
+  var all = List<Crossing>()
+  for _ in 0..cycles { all.extend(cycle) }
+  all
+}
+
+// The crossings that take these out again.
+pub fn undone(crossings: [Crossing]) -> List<Crossing> {
+  crossings.reversed().map(crossing => Crossing { ..crossing, top: crossing.top.opposite() })
+}
+
+// For each strand, the strands that it meets in order, and whether it goes over them.
+pub fn stories(strands: Int, crossings: [Crossing]) -> List<List<(Int, Bool)>> {
+  var order = List.filled_by(strands, place => place)
+  var all = List.filled_by(strands, _ => List<(Int, Bool)>())
+  for crossing in crossings {
+    (left, right) = (order[crossing.gap], order[crossing.gap + 1])
+    all[left].push((right, crossing.top is :left))
+    all[right].push((left, crossing.top is :right))
+    order.swap(crossing.gap, crossing.gap + 1)
+  }
+
+  all
+}

@@ -27,6 +27,17 @@ test "two spellings of a color count as one" with scenarios {
   })
 }
 
+test "the report counts the crossings that cancel" with scenarios {
+  with_tool(() => {
+    pattern = three + "left over 2 back over 1\nright under 1\nleft under 1"
+    expect run_command("-", input: pattern).stderr.lines()[..3] == [
+      "One cycle is 5 moves on 3 strands, and makes 7 crossings.",
+      "2 crossings cancel within the cycle.",
+      "4 crossings cancel where one cycle meets the next.",
+    ]
+  })
+}
+
 test "each kind of trouble has its exit code" with scenarios {
   with_tool(() => {
     expect run_command("-", input: three + "left over 3") == CommandResult {

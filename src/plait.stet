@@ -1,10 +1,12 @@
 // All that's worked out from a pattern.
+import ./cancel { Steady }
 import ./pattern { Pattern }
 import ./repeat
 
-pub data Plait { color_repeat: Int }
+pub data Plait { color_repeat: Int, steady: Steady }
 
 pub fn Plait.of(pattern: Pattern) -> Plait {
   colors = pattern.ribbons.map(ribbon => Int(ribbon.color.rgba))
-  Plait { color_repeat: repeat.smallest_repeat(colors, pattern.cycle()) }
+  cycle = pattern.cycle()
+  Plait { color_repeat: repeat.smallest_repeat(colors, cycle), steady: cancel.steady_cycle(cycle) }
 }

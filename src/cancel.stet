@@ -1,0 +1,116 @@
+// Takes out the crossings that immediately undo each other.
+import ./crossings { Crossing, max_strands, strand_at }
+
+// The upper strand of `first` goes straight back over the lower one in `second`.
+spec fn undoes(second: Crossing, first: Crossing) -> Bool {
+  second.gap == first.gap and second.top_place() == first.moved(first.top_place())
+}
+
+// `next` would undo the crossing at `at`, whose strands nothing has touched since.
+spec fn would_undo(crossings: [Crossing], at: Int, next: Crossing) -> Bool {
+  0 <= at < crossings.size
+    and undoes(next, crossings[at])
+    and every between in at + 1..crossings.size { crossings[between].is_apart_from(next) }
+}
+
+spec fn has_no_undoing(crossings: [Crossing]) -> Bool {
+  every second in 0..crossings.size {
+    every first in 0..second {
+      not would_undo(crossings[..second], first, crossings[second])
+    }
+  }
+}
+
+// Adds a crossing, or removes the one that it undoes. Returns true if it canceled.
+fn add_or_cancel(edit kept: List<Crossing>, next: Crossing) -> Bool {
+  claim if result {
+    any at in 0..old kept.size {
+      would_undo(old kept, at, next) and kept == (old kept).without(at)
+    }
+  } else {
+    kept == old kept + [next]
+      and every at in 0..old kept.size { not would_undo(old kept, at, next) }
+  }
+
+  if kept.find_last_where(earlier => not earlier.is_apart_from(next)) is some(at)
+      and kept[at].gap == next.gap
+      and kept[at].top != next.top {
+    _ = kept.remove(at)
+    return true
+  }
+
+  kept.push(next)
+  false
+}
+
+pub fn cancel(crossings: [Crossing]) -> List<Crossing> {
+  claim has_no_undoing(result)
+
+  // No ribbon ends up anywhere else than the hands would put it.
+  claim every place in 0..max_strands { strand_at(result, place) == strand_at(crossings, place) }
+
+  var kept = List<Crossing>()
+  for index, crossing in crossings {
+    invariant has_no_undoing(kept)
+    invariant every place in 0..max_strands {
+      strand_at(kept, place) == strand_at(crossings[..index], place)
+    }
+
+    spec before = kept
+    if add_or_cancel(edit kept, crossing) {
+      prove every at in 0..before.size {
+        if would_undo(before, at, crossing) {
+          has_no_undoing(before.without(at)) and every place in 0..max_strands {
+            strand_at(before.without(at), place) == strand_at(before + [crossing], place)
+          }
+        }
+      } by {
+        canceling_exposes_nothing(before, at, crossing)
+        canceling_keeps_order(before, at, crossing)
+      }
+    }
+  }
+
+  kept
+}
+
+// A cycle may end with crossings that the next one starts by undoing. Then a long plait is
+// `lead_in` once, `body` once for each cycle, and `lead_in` undone.
+pub data Steady { lead_in: List<Crossing>, body: List<Crossing> }
+
+pub fn steady_cycle(cycle: [Crossing]) -> Steady {
+  once = cancel(cycle)
+  var twice = copy once, lead_in = List<Crossing>(), rest = List<Crossing>()
+  for crossing in once {
+    if add_or_cancel(edit twice, crossing) { lead_in.push(crossing) } else { rest.push(crossing) }
+  }
+
+  Steady { lead_in, body: cancel(rest + lead_in) }
+}
+
+proof fn canceling_exposes_nothing(kept: [Crossing], at: Int, next: Crossing) {
+  require has_no_undoing(kept), would_undo(kept, at, next)
+  claim has_no_undoing(kept.without(at))
+
+  rest = kept.without(at)
+  prove every second in 0..rest.size {
+    every first in 0..second { not would_undo(rest[..second], first, rest[second]) }
+  } by {
+    old_first = if first < at { first } else { first + 1 }
+    old_second = if second < at { second } else { second + 1 }
+    prove not would_undo(kept[..old_second], old_first, kept[old_second])
+  }
+}
+
+proof fn canceling_keeps_order(kept: [Crossing], at: Int, next: Crossing) {
+  require would_undo(kept, at, next)
+  claim every place in 0..max_strands {
+    strand_at(kept.without(at), place) == strand_at(kept + [next], place)
+  }
+
+  if at < kept.size - 1 {
+    before = kept[..kept.size - 1]
+    canceling_keeps_order(before, at, next)
+    prove kept.without(at) == before.without(at) + [kept[kept.size - 1]]
+  }
+}
