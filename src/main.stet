@@ -34,7 +34,7 @@ fn read_pattern(file: cli.FileOrDash) -> pattern.Pattern {
 fn run(options: Options) {
   wanted = read_pattern(options.pattern)
   plait = Plait.of(wanted)
-  for line in report.facts(wanted, plait) { io.print_error(line) }
+  for line in report.facts(wanted, plait) + report.warnings(wanted, plait) { io.print_error(line) }
 }
 
 fn main() -> u8 {

@@ -14,6 +14,7 @@ test "the report on a three-strand plait" with scenarios {
     expect result.stderr == """
       One cycle is 2 moves on 3 strands, and makes 2 crossings.
       The colors repeat after 3 cycles.
+      Every strand is woven in.
 
       """
     expect run_command("-", input: three) == result
@@ -35,6 +36,33 @@ test "the report counts the crossings that cancel" with scenarios {
       "2 crossings cancel within the cycle.",
       "4 crossings cancel where one cycle meets the next.",
     ]
+  })
+}
+
+// What the report says of loose strands, for these moves on four strands.
+fn verdict(moves: Str) -> List<Text> {
+  result = run_command("-", input: "colors: red, gold, teal, navy\n{moves}")
+  expect result.exit_code == 0
+  result.stderr.lines()
+    .filter(line => line.contains("Loose") or line.contains("woven"))
+    .map(line => Text(line))
+}
+
+test "loose strands are named" with scenarios {
+  with_tool(() => {
+    expect verdict("left over 1\nstrand 3 left over 1")
+      == ["Loose: 2 groups never cross each other: strands 1, 2 and 3; strand 4 (navy)."]
+    expect verdict("left over 3\nleft over 1\nright over 3\nright over 1")
+      == ["Loose: strand 1 (red) always lies above the rest."]
+    expect verdict("left under 3\nleft over 1\nright under 3\nright over 1")
+      == ["Loose: strand 1 (red) always lies beneath the rest."]
+    expect verdict(
+      "strand 2 right over 2\nleft over 2\nleft over 1\nstrand 3 left over 2\nright over 2\nleft over 1\nright under 1\nright under 1"
+    )
+      == [
+        "Loose: strands 1 and 2 always lie above the rest.",
+        "Loose: strands 3 and 4 always lie beneath the rest.",
+      ]
   })
 }
 

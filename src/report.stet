@@ -1,4 +1,5 @@
 // What the teacher is told about her plait.
+import ./loose { Depth, Strands }
 import ./pattern { Pattern }
 import ./plait { Plait }
 
@@ -20,5 +21,37 @@ pub fn facts(pattern: Pattern, plait: Plait) -> List<Text> {
   }
 
   lines.push("The colors repeat after {plait.color_repeat.with_noun("cycle", "cycles")}.")
+  if plait.weave.main.size == pattern.strands() { lines.push("Every strand is woven in.") }
+  lines
+}
+
+table depth_words(depth: Depth) -> Str {
+  :above   => "above the rest"
+  :between => "between other layers"
+  :beneath => "beneath the rest"
+}
+
+// Strands are numbered from 1 at the left, where the plait starts.
+fn name_strands(pattern: Pattern, strands: Strands) -> Text {
+  if strands is [only] { return "strand {only + 1} ({pattern.ribbons[only].name})" }
+
+  numbers = strands.map(strand => "{strand + 1}")
+  "strands {numbers[..numbers.size - 1].join(", ")} and {numbers[numbers.size - 1]}"
+}
+
+pub fn warnings(pattern: Pattern, plait: Plait) -> List<Text> {
+  var lines = List<Text>()
+  if plait.weave.groups.size > 1 {
+    groups = plait.weave.groups.map(group => name_strands(pattern, group))
+    lines.push("Loose: {groups.size} groups never cross each other: {groups.join("; ")}.")
+  }
+
+  for layer in plait.weave.loose_layers {
+    verb = if layer.strands.size == 1 { "lies" } else { "lie" }
+    lines.push(
+      "Loose: {name_strands(pattern, layer.strands)} always {verb} {depth_words(layer.depth)}."
+    )
+  }
+
   lines
 }
