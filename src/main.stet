@@ -4,17 +4,20 @@ import system
 import ./pattern
 import ./plait { Plait }
 import ./report
+import ./sheet
 
-// Finds the color repeat of the plait that a cycle of hand moves makes.
+// Draws the plait that a cycle of hand moves makes, and reports its color repeat and loose strands.
 data Options {
   pattern: cli.FileOrDash,  // the ribbons and the moves, or - for standard input
+  out: cli.File?,           // where to save the SVG, which is otherwise printed
 }
 
-Options is cli.Cli { pattern as "PATTERN" }
+Options is cli.Cli { pattern as "PATTERN", out as "-o --out FILE" }
 
 table Trouble | exit_code: u8 {
   bad_pattern | 1
   bad_input   | 2
+  lost_output | 3
 }
 
 type Failure { trouble: Trouble, message: Text }
@@ -31,9 +34,26 @@ fn read_pattern(file: cli.FileOrDash) -> pattern.Pattern {
   }
 }
 
+fn refuse_to_overwrite_pattern(options: Options) {
+  (some(input), some(out)) = (options.pattern.file(), options.out) else return
+  is_same = io.is_same_file(input.path(), out.path()) catch e {
+    fail Failure { trouble: :lost_output, message: "{e}" }
+  }
+
+  if is_same {
+    fail Failure { trouble: :bad_input, message: "--out would overwrite the pattern" }
+  }
+}
+
 fn run(options: Options) {
   wanted = read_pattern(options.pattern)
+  refuse_to_overwrite_pattern(options)
   plait = Plait.of(wanted)
+  svg = sheet.draw(wanted, plait)
+  io.save_or_print(options.out?.path(), add => add(svg)) catch e {
+    fail Failure { trouble: :lost_output, message: "{e}" }
+  }
+
   for line in report.facts(wanted, plait) + report.warnings(wanted, plait) { io.print_error(line) }
 }
 

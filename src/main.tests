@@ -1,5 +1,5 @@
 // These tests run the real main on a simulated machine.
-import server/scenarios { CommandResult, run_command, write_file }
+import server/scenarios { CommandResult, read_file, run_command, write_file }
 
 const three = "colors: red, gold, teal\nleft over 1\nright over 1\n"
 
@@ -66,6 +66,33 @@ test "loose strands are named" with scenarios {
   })
 }
 
+test "the picture is printed or saved" with scenarios {
+  with_tool(() => {
+    printed = run_command("three")
+    expect printed.stdout.starts_with("<svg ") and printed.stdout.ends_with("</svg>\n")
+    expect printed.stdout.contains(">The colors repeat after 3 cycles.</text>")
+    expect printed.stdout.contains(">9 cycles</text>")
+    expect run_command("three -o out.svg") == CommandResult { stderr: printed.stderr }
+    expect read_file("out.svg") == printed.stdout
+  })
+}
+
+test "a title can't add markup" with scenarios {
+  with_tool(() => {
+    svg = run_command("-", input: "title: <b>&\n" + three).stdout
+    expect svg.contains("<title>&lt;b&gt;&amp;</title>") and not svg.contains("<b>")
+  })
+}
+
+test "neither the pattern nor an earlier picture is lost to a mistake" with scenarios {
+  with_tool(() => {
+    expect run_command("three -o ./three")
+      == CommandResult { exit_code: 2, stderr: "braid: --out would overwrite the pattern\n" }
+    expect run_command("- -o three", input: "nonsense").exit_code == 1
+    expect read_file("three") == three
+  })
+}
+
 test "each kind of trouble has its exit code" with scenarios {
   with_tool(() => {
     expect run_command("-", input: three + "left over 3") == CommandResult {
@@ -79,6 +106,7 @@ test "each kind of trouble has its exit code" with scenarios {
     expect run_command("x")
       == CommandResult { exit_code: 2, stderr: "braid: \"x\": no such file or folder\n" }
     expect run_command("").exit_code == 2
+    expect run_command("three -o no/folder.svg").exit_code == 3
     expect run_command("--help").stdout.contains("usage")
   })
 }

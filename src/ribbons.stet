@@ -18,10 +18,11 @@ fn lightened(color: Color, amount: F64) -> Color {
 
 pub fn is_dark(color: Color) -> Bool { color.to_oklab().0 < 0.66 }
 
-// An edge, the ribbon's own color and a sheen. Nearly black ribbons get a light edge, so that two
-// of them can be told apart.
+// An edge, the ribbon's own color and a sheen. The edge is dark enough to show a white ribbon on
+// the paper, and is light on a nearly black one, so that two of those can be told apart.
 fn coats(color: Color) -> List<Coat> {
-  edge = lightened(color, if color.to_oklab().0 < 0.3 { 0.5 } else { -0.27 })
+  lightness = color.to_oklab().0
+  edge = lightened(color, if lightness < 0.35 { 0.4 } else { -0.48 * lightness })
   [
     Coat { color: edge, width: ribbon_width },
     Coat { color, width: ribbon_width - 3.0 },

@@ -21,6 +21,12 @@ expect_text() {
 printf 'colors: red, gold, teal\nleft over 1\nright over 1\n' > three
 expect_exit 0 "$PROGRAM" three
 expect_text err 'The colors repeat after 3 cycles.'
+expect_text out '</svg>'
+
+mv out printed.svg
+expect_exit 0 "$PROGRAM" three -o saved.svg
+cmp printed.svg saved.svg
+expect_exit 2 "$PROGRAM" three -o three
 
 expect_exit 2 "$PROGRAM" missing
 expect_text err 'no such file or folder'
