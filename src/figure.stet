@@ -4,11 +4,11 @@ import markup
 import ./crossings { reorder }
 import ./curves { Point, lane_width, row_height }
 import ./pack { Row }
-import ./ribbons { Stroke }
+import ./ribbons { Look, Stroke }
 
 const tag_radius = 15.0
 
-pub data Strand { number: Int, color: Color }
+pub data Strand { number: Int, look: Look }
 
 // A piece of the sheet, whose top left corner is at 0, 0.
 pub data Figure { width: F64, height: F64, svg: Html }
@@ -42,12 +42,18 @@ fn path(stroke: Stroke) -> Html {
 
 fn tag(strand: Strand, place: Int, y: F64) -> Html {
   x = pixels(F64(place) * lane_width)
-  ink = if ribbons.is_dark(strand.color) { "#ffffff" } else { "#222222" }
+  ink = hex(ribbons.ink_on(strand.look.color))
   """
-    <circle cx="{x}" cy="{pixels(y)}" r="{pixels(tag_radius)}" fill="{hex(strand.color)}" stroke="#55504a" stroke-width="1.5"/>
+    <circle cx="{x}" cy="{pixels(y)}" r="{pixels(tag_radius)}" fill="{hex(strand.look.color)}" stroke="#55504a" stroke-width="1.5"/>
     <text x="{x}" y="{pixels(y + 5.0)}" fill="{ink}" font-size="14" font-weight="bold" text-anchor="middle">{strand.number}</text>
 
     """
+}
+
+// The head of an arrow whose shaft is a marked ribbon's thread, just above the tag at `y`.
+fn arrowhead(strand: Strand, place: Int, y: F64) -> Html {
+  tip = Point { x: F64(place) * lane_width, y: y - tag_radius }
+  "<path d=\"M{coordinates(tip)}l-7-14h14z\" fill=\"{hex(ribbons.ink_on(strand.look.color))}\"/>\n"
 }
 
 // `strands` are from left to right at the top. They hang straight for a row at each end.
@@ -57,12 +63,14 @@ pub fn braid(strands: [Strand], crossing_rows: [Row]) -> Figure {
   rows.push([])
   length = F64(rows.size) * row_height
 
-  paths = ribbons.paint(strands.map(strand => strand.color), rows).map(path)
+  paths = ribbons.paint(strands.map(strand => strand.look), rows).map(path)
   var tags = List<Html>(), order = List.filled_by(strands.size, place => place)
   for row in rows { reorder(edit order, row) }
   for place, strand in strands {
     tags.push(tag(strand, place, 0.0))
-    tags.push(tag(strands[order[place]], place, length))
+    arriving = strands[order[place]]
+    tags.push(tag(arriving, place, length))
+    if arriving.look.is_marked { tags.push(arrowhead(arriving, place, length)) }
   }
 
   drawing = Figure {

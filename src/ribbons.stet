@@ -8,6 +8,9 @@ pub const ribbon_width = 25.0
 // A line along some curves, each of which starts where the last one ends. Its ends are cut square.
 pub data Stroke { curves: List<Curve>, color: Color, width: F64 }
 
+// A marked ribbon has a thread down its middle.
+pub data Look { color: Color, is_marked: Bool = false }
+
 // One of the lines that a ribbon is built from.
 data Coat { color: Color, width: F64 }
 
@@ -16,19 +19,26 @@ fn lightened(color: Color, amount: F64) -> Color {
   colors.oklab((lightness + amount).clamp(0.0, 1.0), a, b)
 }
 
-pub fn is_dark(color: Color) -> Bool { color.to_oklab().0 < 0.66 }
+// A color that shows up on this one.
+pub fn ink_on(color: Color) -> Color {
+  if color.to_oklab().0 < 0.66 { colors.rgb(255, 255, 255) } else { colors.rgb(34, 34, 34) }
+}
 
 // An edge, the ribbon's own color and a sheen. The edge is dark enough to show a white ribbon on
 // the paper, and is light on a nearly black one, so that two of those can be told apart.
-fn coats(color: Color) -> List<Coat> {
+fn coats(look: Look) -> List<Coat> {
+  color = look.color
   lightness = color.to_oklab().0
   edge = lightened(color, if lightness < 0.35 { 0.4 } else { -0.48 * lightness })
-  [
+  var all: List<Coat> = [
     Coat { color: edge, width: ribbon_width },
     Coat { color, width: ribbon_width - 3.0 },
     Coat { color: lightened(color, 0.02), width: ribbon_width * 0.6 },
     Coat { color: lightened(color, 0.04), width: ribbon_width * 0.3 },
   ]
+
+  if look.is_marked { all.push(Coat { color: ink_on(color), width: 2.5 }) }
+  all
 }
 
 // Darkens a ribbon where it goes under another, more so toward the middle of the row.
@@ -55,8 +65,8 @@ fn add_overpass(edit strokes: List<Stroke>, upper: Curve, ribbon: [Coat]) {
   }
 }
 
-// `strands` has the color of each strand at the top. Later strokes cover earlier ones.
-pub fn paint(strands: [Color], rows: [Row]) -> List<Stroke> {
+// `strands` are from left to right at the top. Later strokes cover earlier ones.
+pub fn paint(strands: [Look], rows: [Row]) -> List<Stroke> {
   tracks = List.filled_by(strands.size, strand => Track.of(strand, rows))
   ribbons = strands.map(coats)
 

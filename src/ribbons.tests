@@ -28,8 +28,10 @@ test "the ribbon on top is the one that's seen, with no shadow on it" (
   picks: List<(u8, Side)>,
 ) {
   rows = pack.pack(fitted(strands, picks.first_items(24)))
-  var order =
-    List.filled_by(strands, strand => colors.rgb(u8(20 * strand), 120, u8(240 - 20 * strand)))
+  var order = List.filled_by(strands, strand => Look {
+    color: colors.rgb(u8(20 * strand), 120, u8(240 - 20 * strand)),
+  })
+
   strokes = paint(order, rows)
   for at, row in rows {
     for crossing in row {

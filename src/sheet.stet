@@ -1,14 +1,20 @@
-// The whole picture: a heading, the report and the plait.
+// The whole picture: a heading, the report, the plait and the steps of one cycle.
 import markup
 import unicode
 import unicode/wrapping
+import ./crossings { reorder, starting_order }
+import ./curves { lane_width }
 import ./figure { Figure, Strand, pixels }
+import ./pack
 import ./pattern { Pattern }
+import ./phrases
 import ./plait { Plait }
 import ./report
+import ./ribbons { Look }
 
 const margin = 36.0
 const min_width = 620.0
+const max_steps_across = 4
 
 table Lettering | size: F64 | weight: Str | ink: Str {
   title         | 28.0      | "bold"      | "#2b2723"
@@ -49,18 +55,69 @@ fn column(figures: [Figure], gap: F64) -> Figure {
   Figure { width, height: y - gap, svg: "{parts}" }
 }
 
-fn strands_of(pattern: Pattern) -> List<Strand> {
-  List.filled_by(pattern.strands(), at => Strand {
-    number: at + 1,
-    color: pattern.ribbons[at].color,
-  })
+// Side by side, with their tops in line.
+fn row(figures: [Figure], gap: F64) -> Figure {
+  var parts = List<Html>(), x = 0.0, height = 0.0
+  for part in figures {
+    parts.push(part.placed(x, 0.0))
+    x += part.width + gap
+    height = max(height, part.height)
+  }
+
+  Figure { width: x - gap, height, svg: "{parts}" }
+}
+
+fn strand_of(pattern: Pattern, strand: Int, is_marked: Bool) -> Strand {
+  Strand { number: strand + 1, look: Look { color: pattern.ribbons[strand].color, is_marked } }
 }
 
 fn plait_panel(pattern: Pattern, plait: Plait) -> Figure {
-  drawing = figure.braid(strands_of(pattern), plait.rows)
+  strands = List.filled_by(pattern.strands(), strand => strand_of(pattern, strand, false))
+  drawing = figure.braid(strands, plait.rows)
   heading =
     paragraph(plait.cycles.with_noun("cycle", "cycles"), :heading, max(drawing.width, 130.0))
   column([heading, drawing], 12.0)
+}
+
+// A picture of each move as the hand makes it, so nothing is canceled. Each starts with the ribbons
+// where the last one left them.
+fn step_pictures(pattern: Pattern) -> List<Figure> {
+  width = max(F64(pattern.strands()) * lane_width, 190.0)
+  var pictures = List<Figure>(), order = starting_order(pattern.strands())
+  for at, step in pattern.steps {
+    in_hand = order[step.move.start]
+    strands = order.map(strand => strand_of(pattern, strand, strand == in_hand))
+    pictures.push(
+      column(
+        [
+          paragraph("Step {at + 1}", :heading, width),
+          figure.braid(strands, pack.pack(step.crossings)),
+          paragraph(phrases.describe(step.move, pattern.strands()), :body, width),
+        ],
+        12.0,
+      )
+    )
+
+    reorder(edit order, step.crossings)
+  }
+
+  pictures
+}
+
+// The steps go down the page beside the plait, and spread sideways only if they'd outrun it.
+fn steps_panel(pattern: Pattern, plait_height: F64) -> Figure {
+  pictures = step_pictures(pattern)
+  var panel = grid(pictures, 1)
+  for across in 2..=min(pictures.size, max_steps_across) {
+    if panel.height <= plait_height { break }
+    panel = grid(pictures, across)
+  }
+
+  panel
+}
+
+fn grid(figures: [Figure], across: Int) -> Figure {
+  column(figures.chunks(across).map(line => row(line, 40.0)), 30.0)
 }
 
 fn header(title: Str, pattern: Pattern, plait: Plait, width: F64) -> Figure {
@@ -72,7 +129,8 @@ fn header(title: Str, pattern: Pattern, plait: Plait, width: F64) -> Figure {
 
 pub fn draw(pattern: Pattern, plait: Plait) -> Text {
   title = pattern.title else "A plait of {pattern.strands()} strands"
-  pictures = plait_panel(pattern, plait)
+  whole = plait_panel(pattern, plait)
+  pictures = row([whole, steps_panel(pattern, whole.height)], 70.0)
   content = column([header(title, pattern, plait, max(pictures.width, min_width)), pictures], 26.0)
   (width, height) = (pixels(content.width + 2.0 * margin), pixels(content.height + 2.0 * margin))
   sheet: Html = """

@@ -1,0 +1,36 @@
+import ./pattern
+
+// The words in a picture, in the order that they're drawn.
+fn texts(svg: Str) -> List<Text> {
+  svg.lines().filter(line => line.starts_with("<text")).map(line => {
+    Text(line.trim_suffix("</text>").cut('>').1 else panic("a tag has an end"))
+  })
+}
+
+fn drawn(source: Str) -> Text {
+  wanted = pattern.parse(source)
+  draw(wanted, Plait.of(wanted))
+}
+
+// The tags come in pairs: the strand at the top of a place, and then the one at its bottom.
+test "each step starts where the last one ended, and is captioned" {
+  words = texts(drawn("colors: red, gold, teal\nleft over 1\nright under 2")).join(" ")
+  expect words.ends_with(
+    "Step 1 1 2 2 1 3 3 Take the leftmost strand over one. "
+      + "Step 2 2 3 1 2 3 1 Take the rightmost strand under two."
+  )
+}
+
+test "a step shows its crossings even if they cancel" {
+  svg = drawn("colors: red, gold, teal\nleft over 1 back over 1")
+  (whole, some(step)) = svg.cut_text("Step 1") else panic("there's a step")
+  expect not whole.contains("stroke-opacity") and step.contains("stroke-opacity")
+}
+
+test "the strand in hand has the only arrow" {
+  pictures = step_pictures(pattern.parse("colors: red, gold, teal\nleft over 1\nright under 2"))
+  for (picture, x) in [(pictures[0], 34), (pictures[1], 0)] {
+    arrows = picture.svg.text().lines().filter(line => line.contains("l-7-14"))
+    expect arrows.size == 1 and arrows[0].starts_with("<path d=\"M{x} ")
+  }
+}
