@@ -50,7 +50,7 @@ fn tag(strand: Strand, place: Int, y: F64) -> Html {
     """
 }
 
-// The head of an arrow whose shaft is a marked ribbon's thread, just above the tag at `y`.
+// The head of an arrow whose shaft runs down the ribbon, just above the tag at `y`.
 fn arrowhead(strand: Strand, place: Int, y: F64) -> Html {
   tip = Point { x: F64(place) * lane_width, y: y - tag_radius }
   "<path d=\"M{coordinates(tip)}l-7-14h14z\" fill=\"{hex(ribbons.ink_on(strand.look.color))}\"/>\n"
@@ -70,7 +70,7 @@ pub fn braid(strands: [Strand], crossing_rows: [Row]) -> Figure {
     tags.push(tag(strand, place, 0.0))
     arriving = strands[order[place]]
     tags.push(tag(arriving, place, length))
-    if arriving.look.is_marked { tags.push(arrowhead(arriving, place, length)) }
+    if arriving.look.mark is :arrow { tags.push(arrowhead(arriving, place, length)) }
   }
 
   drawing = Figure {

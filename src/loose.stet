@@ -104,3 +104,5 @@ pub fn examine(strands: StrandCount, steady: Steady) -> Weave {
 }
 
 pub fn Weave.is_loose(self, strand: Int) -> Bool { not @main.has(strand) }
+
+pub fn Weave.holds_together(self) -> Bool { @groups.size == 1 and @loose_layers.is_empty() }

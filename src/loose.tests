@@ -53,6 +53,7 @@ fn check_every_split(strands: StrandCount, cycle: [Crossing]) {
   }
 
   expect all.any(strand => found.is_loose(strand)) == (lifts.size > 2)
+  expect found.holds_together() == (lifts.size == 2)
   for strand in all {
     group = all.filter(other => comes_away.all(set => set.has(strand) == set.has(other)))
     held = all.filter(other => lifts.all(set => set.has(strand) == set.has(other)))

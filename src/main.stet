@@ -2,7 +2,7 @@ import cli
 import io
 import system
 import ./pattern
-import ./plait { Plait }
+import ./plait { Cycles, Plait }
 import ./report
 import ./sheet
 
@@ -10,9 +10,12 @@ import ./sheet
 data Options {
   pattern: cli.FileOrDash,  // the ribbons and the moves, or - for standard input
   out: cli.File?,           // where to save the SVG, which is otherwise printed
+  cycles: Cycles?,          // how many cycles to draw, in place of a whole number of color repeats
 }
 
-Options is cli.Cli { pattern as "PATTERN", out as "-o --out FILE" }
+Options is cli.Cli {
+  pattern as "PATTERN", out as "-o --out FILE", cycles as "-c --cycles N"
+}
 
 table Trouble | exit_code: u8 {
   bad_pattern | 1
@@ -48,7 +51,7 @@ fn refuse_to_overwrite_pattern(options: Options) {
 fn run(options: Options) {
   wanted = read_pattern(options.pattern)
   refuse_to_overwrite_pattern(options)
-  plait = Plait.of(wanted)
+  plait = Plait.of(wanted, options.cycles)
   svg = sheet.draw(wanted, plait)
   io.save_or_print(options.out?.path(), add => add(svg)) catch e {
     fail Failure { trouble: :lost_output, message: "{e}" }

@@ -34,7 +34,7 @@ test "the report counts the crossings that cancel" with scenarios {
     expect run_command("-", input: pattern).stderr.lines()[..3] == [
       "One cycle is 5 moves on 3 strands, and makes 7 crossings.",
       "2 crossings cancel within the cycle.",
-      "4 crossings cancel where one cycle meets the next.",
+      "4 crossings cancel between cycles, so they hold nothing in.",
     ]
   })
 }
@@ -66,6 +66,17 @@ test "loose strands are named" with scenarios {
   })
 }
 
+test "a strand that's only caught at the ends is loose, and the report says why" with scenarios {
+  with_tool(() => {
+    pattern = "colors: red, gold, teal\nright over 1\nleft over 1\nright under 1"
+    expect run_command("-", input: pattern).stderr.lines().last_items(3) == [
+      "2 crossings cancel between cycles, so they hold nothing in.",
+      "The colors repeat after 2 cycles.",
+      "Loose: 2 groups never cross each other: strands 1 and 3; strand 2 (gold).",
+    ]
+  })
+}
+
 test "the picture is printed or saved" with scenarios {
   with_tool(() => {
     printed = run_command("three")
@@ -74,6 +85,15 @@ test "the picture is printed or saved" with scenarios {
     expect printed.stdout.contains(">9 cycles</text>")
     expect run_command("three -o out.svg") == CommandResult { stderr: printed.stderr }
     expect read_file("out.svg") == printed.stdout
+  })
+}
+
+test "--cycles sets the length of the plait, and leaves the report alone" with scenarios {
+  with_tool(() => {
+    short = run_command("three --cycles 1")
+    expect short.stdout.contains(">1 cycle</text>")
+    expect short.stderr == run_command("three").stderr
+    expect run_command("three --cycles 0").exit_code == 2
   })
 }
 

@@ -6,6 +6,8 @@ import ./pack { Row }
 import ./pattern { Pattern }
 import ./repeat
 
+pub type Cycles = Int where it >= 1, "has to be at least 1"
+
 // `rows` holds the crossings of `cycles` cycles, canceled and packed.
 pub data Plait { color_repeat: Int, steady: Steady, weave: Weave, cycles: Int, rows: List<Row> }
 
@@ -13,8 +15,11 @@ pub data Plait { color_repeat: Int, steady: Steady, weave: Weave, cycles: Int, r
 const min_rows = 18
 
 fn rows_of(cycle: [Crossing], cycles: Int) -> List<Row> {
+  once = cancel.cancel(cycle)
+  if once.is_empty() { return [] }
+
   var crossings = List<Crossing>()
-  for _ in 0..cycles { crossings.extend(cycle) }
+  for _ in 0..cycles { crossings.extend(once) }
   pack.pack(cancel.cancel(crossings))
 }
 
@@ -27,12 +32,12 @@ fn cycles_to_draw(steady: Steady, color_repeat: Int) -> Int {
   cycles
 }
 
-pub fn Plait.of(pattern: Pattern) -> Plait {
+pub fn Plait.of(pattern: Pattern, wanted_cycles: Cycles? = none) -> Plait {
   cycle = pattern.cycle()
   color_repeat =
     repeat.smallest_repeat(pattern.ribbons.map(ribbon => Int(ribbon.color.rgba)), cycle)
   steady = cancel.steady_cycle(cycle)
-  cycles = cycles_to_draw(steady, color_repeat)
+  cycles = wanted_cycles else cycles_to_draw(steady, color_repeat)
   Plait {
     color_repeat,
     steady,

@@ -17,11 +17,11 @@ pub fn facts(pattern: Pattern, plait: Plait) -> List<Text> {
   }
 
   if between > 0 {
-    lines.push("{between.with_commas()} crossings cancel where one cycle meets the next.")
+    lines.push("{between.with_commas()} crossings cancel between cycles, so they hold nothing in.")
   }
 
   lines.push("The colors repeat after {plait.color_repeat.with_noun("cycle", "cycles")}.")
-  if plait.weave.main.size == pattern.strands() { lines.push("Every strand is woven in.") }
+  if plait.weave.holds_together() { lines.push("Every strand is woven in.") }
   lines
 }
 

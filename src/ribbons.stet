@@ -3,13 +3,15 @@ import colors { Color }
 import ./curves { Curve, Track }
 import ./pack { Row }
 
-pub const ribbon_width = 25.0
+const ribbon_width = 25.0
+const mark_width = 2.5
 
 // A line along some curves, each of which starts where the last one ends. Its ends are cut square.
 pub data Stroke { curves: List<Curve>, color: Color, width: F64 }
 
-// A marked ribbon has a thread down its middle.
-pub data Look { color: Color, is_marked: Bool = false }
+// What runs down the middle of a ribbon.
+pub type Mark = plain | arrow | dashes
+pub data Look { color: Color, mark: Mark = :plain }
 
 // One of the lines that a ribbon is built from.
 data Coat { color: Color, width: F64 }
@@ -29,7 +31,7 @@ pub fn ink_on(color: Color) -> Color {
 fn coats(look: Look) -> List<Coat> {
   color = look.color
   lightness = color.to_oklab().0
-  edge = lightened(color, if lightness < 0.35 { 0.4 } else { -0.48 * lightness })
+  edge = lightened(color, if lightness < 0.35 { 0.72 - lightness } else { -0.48 * lightness })
   var all: List<Coat> = [
     Coat { color: edge, width: ribbon_width },
     Coat { color, width: ribbon_width - 3.0 },
@@ -37,7 +39,7 @@ fn coats(look: Look) -> List<Coat> {
     Coat { color: lightened(color, 0.04), width: ribbon_width * 0.3 },
   ]
 
-  if look.is_marked { all.push(Coat { color: ink_on(color), width: 2.5 }) }
+  if look.mark is :arrow { all.push(Coat { color: ink_on(color), width: mark_width }) }
   all
 }
 
@@ -65,6 +67,20 @@ fn add_overpass(edit strokes: List<Stroke>, upper: Curve, ribbon: [Coat]) {
   }
 }
 
+// The dashes are placed by row, so that they land in the same spots when a row is painted again.
+fn add_dashes(edit strokes: List<Stroke>, curves: [Curve], look: Look) {
+  if look.mark is not :dashes { return }
+  for curve in curves {
+    for start in [0.125, 0.625] {
+      strokes.push(Stroke {
+        curves: [curve.part(start, start + 0.25)],
+        color: ink_on(look.color),
+        width: mark_width,
+      })
+    }
+  }
+}
+
 // `strands` are from left to right at the top. Later strokes cover earlier ones.
 pub fn paint(strands: [Look], rows: [Row]) -> List<Stroke> {
   tracks = List.filled_by(strands.size, strand => Track.of(strand, rows))
@@ -75,6 +91,8 @@ pub fn paint(strands: [Look], rows: [Row]) -> List<Stroke> {
     for coat in ribbons[strand] {
       strokes.push(Stroke { curves: track.curves, color: coat.color, width: coat.width })
     }
+
+    add_dashes(edit strokes, track.curves, strands[strand])
   }
 
   for at, row in rows {
@@ -83,6 +101,7 @@ pub fn paint(strands: [Look], rows: [Row]) -> List<Stroke> {
       lower = strand_entering(tracks, at, crossing.moved(crossing.top_place()))
       add_shadow(edit strokes, tracks[lower].curves[at])
       add_overpass(edit strokes, tracks[upper].curves[at], ribbons[upper])
+      add_dashes(edit strokes, tracks[upper].curves[at..at + 1], strands[upper])
     }
   }
 

@@ -10,7 +10,7 @@ import ./pattern { Pattern }
 import ./phrases
 import ./plait { Plait }
 import ./report
-import ./ribbons { Look }
+import ./ribbons { Look, Mark }
 
 const margin = 36.0
 const min_width = 620.0
@@ -67,12 +67,15 @@ fn row(figures: [Figure], gap: F64) -> Figure {
   Figure { width: x - gap, height, svg: "{parts}" }
 }
 
-fn strand_of(pattern: Pattern, strand: Int, is_marked: Bool) -> Strand {
-  Strand { number: strand + 1, look: Look { color: pattern.ribbons[strand].color, is_marked } }
+fn strand_of(pattern: Pattern, strand: Int, mark: Mark) -> Strand {
+  Strand { number: strand + 1, look: Look { color: pattern.ribbons[strand].color, mark } }
 }
 
 fn plait_panel(pattern: Pattern, plait: Plait) -> Figure {
-  strands = List.filled_by(pattern.strands(), strand => strand_of(pattern, strand, false))
+  strands = List.filled_by(pattern.strands(), strand => {
+    strand_of(pattern, strand, if plait.weave.is_loose(strand) { :dashes } else { :plain })
+  })
+
   drawing = figure.braid(strands, plait.rows)
   heading =
     paragraph(plait.cycles.with_noun("cycle", "cycles"), :heading, max(drawing.width, 130.0))
@@ -86,7 +89,9 @@ fn step_pictures(pattern: Pattern) -> List<Figure> {
   var pictures = List<Figure>(), order = starting_order(pattern.strands())
   for at, step in pattern.steps {
     in_hand = order[step.move.start]
-    strands = order.map(strand => strand_of(pattern, strand, strand == in_hand))
+    strands = order.map(
+      strand => strand_of(pattern, strand, if strand == in_hand { :arrow } else { :plain })
+    )
     pictures.push(
       column(
         [
@@ -124,6 +129,10 @@ fn header(title: Str, pattern: Pattern, plait: Plait, width: F64) -> Figure {
   var parts: List<Figure> = [paragraph(title, :title, width)]
   for line in report.facts(pattern, plait) { parts.push(paragraph(line, :body, width)) }
   for line in report.warnings(pattern, plait) { parts.push(paragraph(line, :warning, width)) }
+  if not plait.weave.holds_together() {
+    parts.push(paragraph("The loose strands are dashed in the plait.", :body, width))
+  }
+
   column(parts, 3.0)
 }
 

@@ -34,3 +34,14 @@ test "the strand in hand has the only arrow" {
     expect arrows.size == 1 and arrows[0].starts_with("<path d=\"M{x} ")
   }
 }
+
+test "only the loose strand is dashed" {
+  three = "colors: red, gold, teal\nleft over 1\n"
+  (woven, _) = drawn(three + "right over 1").cut_text("Step 1")
+  expect not woven.contains("stroke-width=\"2.5\"") and not woven.contains("dashed")
+
+  (loose, _) = drawn(three).cut_text("Step 1")
+  dashes = loose.lines().filter(line => line.contains("stroke-width=\"2.5\""))
+  expect not dashes.is_empty() and dashes.all(dash => dash.starts_with("<path d=\"M68 "))
+  expect loose.contains("The loose strands are dashed")
+}

@@ -1,0 +1,43 @@
+import ./crossings { Side, StrandCount, reorder, starting_order }
+import ./helpers { fitted, stories, times, word }
+import ./pattern
+
+// A pattern with one move for each crossing, whose ribbons are of two colors.
+fn pattern_of(strands: StrandCount, is_dark: [Bool], cycle: [Crossing]) -> Pattern {
+  colors = is_dark[..strands].map(dark => if dark { "navy" } else { "gold" })
+  moves = cycle.map(crossing => {
+    "strand {crossing.gap + 1} to the right {if crossing.top is :left { "over" } else { "under" }} 1"
+  })
+
+  pattern.parse("colors: {colors.join(", ")}\n{moves.join("\n")}")
+}
+
+test "the plait that's drawn is the one that the hands make, in whole color repeats" (
+  strands: StrandCount,
+  is_dark: [Bool; 12],
+  first: (u8, Side),
+  picks: List<(u8, Side)>,
+) {
+  cycle = fitted(strands, [first] + picks)
+  plait = Plait.of(pattern_of(strands, is_dark, cycle))
+  drawn = plait.rows.flat_map(row => row)
+  expect stories(strands, drawn) == stories(strands, cancel.cancel(times(cycle, plait.cycles)))
+  expect plait.cycles % plait.color_repeat == 0
+  expect plait.rows.size >= min_rows or drawn.is_empty()
+
+  var order = starting_order(strands)
+  reorder(edit order, drawn)
+  expect order.map(strand => is_dark[strand]) == is_dark[..strands]
+}
+
+test "crossings cancel and pack from one cycle into the next" {
+  four = [true, false, true, false]
+  expect Plait.of(pattern_of(4, four, word([2, 1, -2])), 2).rows
+    == [word([2]), word([1]), word([1]), word([-2])]
+  expect Plait.of(pattern_of(4, four, word([1, 2, 3])), 2).rows
+    == [word([1]), word([2]), word([3, 1]), word([2]), word([3])]
+}
+
+test "a cycle that cancels altogether draws straight ribbons, however often it's made" {
+  expect Plait.of(pattern_of(3, [true, false, true], word([1, -1])), Int.max_value()).rows == []
+}
