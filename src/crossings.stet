@@ -34,7 +34,12 @@ pub fn Crossing.top_place(self) -> Int {
 }
 
 // Crossings that share no place are independent: they can be made in either order, or side by side.
-pub fn Crossing.is_apart_from(self, other: Crossing) -> Bool { (@gap - other.gap).abs() >= 2 }
+pub fn Crossing.is_apart_from(self, other: Crossing) -> Bool {
+  // The claims on canceling and packing rest on this one.
+  claim result == not (other.touches(@gap) or other.touches(@gap + 1))
+
+  (@gap - other.gap).abs() >= 2
+}
 
 // The strand that's at `place` once these crossings have been made.
 pub spec fn strand_at(crossings: [Crossing], place: Int) -> Int {
