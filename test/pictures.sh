@@ -1,0 +1,39 @@
+#!/bin/sh
+# Draws each example and a very long plait with the built program, $PROGRAM, and checks that an XML
+# reader accepts them.
+set -eu
+
+examples=$(dirname "$0")/../examples
+
+check_xml() {
+  python3 -c 'import sys, xml.parsers.expat as x; x.ParserCreate().ParseFile(open(sys.argv[1], "rb"))' "$1"
+}
+
+# Takes a pattern, its color repeat and the last line of its report.
+check_pattern() {
+  "$PROGRAM" "$1" -o plait.svg 2> report
+  check_xml plait.svg
+  grep -qxF "The colors repeat after $2." report || { echo "$1: $(cat report)"; exit 1; }
+  [ "$(tail -n 1 report)" = "$3" ] || { echo "$1: $(cat report)"; exit 1; }
+}
+
+woven='Every strand is woven in.'
+check_pattern "$examples/three.braid" '3 cycles' "$woven"
+check_pattern "$examples/five.braid" '5 cycles' "$woven"
+check_pattern "$examples/round.braid" '2 cycles' "$woven"
+check_pattern "$examples/chevron.braid" '6 cycles' "$woven"
+check_pattern "$examples/loose.braid" '3 cycles' 'Loose: strand 1 (crimson) always lies above the rest.'
+
+# Titles that are empty, or have characters that XML forbids.
+for title in '' '<\001&"]]>'; do
+  printf "title: $title\ncolors: red, gold, teal\nleft over 1\nright over 1\n" > odd.braid
+  check_pattern odd.braid '3 cycles' "$woven"
+done
+
+# The most strands and the longest repeat, with a cycle of 303 moves.
+echo 'colors: red, blue, gold, teal, navy, plum, tan, pink, gray, lime, black, white' > long.braid
+for _ in $(seq 101); do
+  printf 'left over 2\nstrand 4 to the right under 3\nright over 4\n'
+done >> long.braid
+check_pattern long.braid '60 cycles' \
+  'Loose: 3 groups never cross each other: strands 1, 2 and 3; strands 4, 5, 6 and 7; strands 8, 9, 10, 11 and 12.'
