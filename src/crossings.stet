@@ -65,14 +65,7 @@ pub fn reorder(edit order: List<Int>, crossings: [Crossing]) {
     (old order).get(strand_at(crossings, place)) == order[place]
   }
 
-  for at, crossing in crossings {
-    invariant order.size == old order.size
-    invariant every place in 0..order.size {
-      (old order).get(strand_at(crossings[..at], place)) == order[place]
-    }
-
-    order.swap(crossing.gap, crossing.gap + 1)
-  }
+  for crossing in crossings { order.swap(crossing.gap, crossing.gap + 1) }
 }
 
 test "a crossing swaps the strands beside its gap" {

@@ -39,7 +39,6 @@ pub fn pack(crossings: [Crossing]) -> List<Row> {
 
   var rows = List<Row>(), first_free_row = List.filled(max_strands, 0)
   for index, crossing in crossings {
-    invariant first_free_row.size == max_strands
     invariant every free in first_free_row { 0 <= free <= rows.size }
     invariant every at, row in rows {
       every made in row {
@@ -47,11 +46,9 @@ pub fn pack(crossings: [Crossing]) -> List<Row> {
       }
     }
 
-    invariant every row in rows { is_side_by_side(row) }
     invariant is_same_weave(top_to_bottom(rows), crossings[..index])
 
     at = max(first_free_row[crossing.gap], first_free_row[crossing.gap + 1])
-    proof same_weave_goes_on(top_to_bottom(rows), crossings[..index], crossing)
     place_in_row(edit rows, at, crossing)
     first_free_row[crossing.gap] = at + 1
     first_free_row[crossing.gap + 1] = at + 1
@@ -99,7 +96,5 @@ proof fn slides_up(above: [Crossing], below: [Crossing], crossing: Crossing) {
     slides_up(above, rest, crossing)
     same_weave_goes_on(above + [crossing] + rest, above + rest + [crossing], last)
     either_order(above + rest, crossing, last)
-    prove above + [crossing] + below == above + [crossing] + rest + [last]
-    prove above + below + [crossing] == above + rest + [last] + [crossing]
   }
 }

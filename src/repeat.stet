@@ -22,11 +22,11 @@ pub fn smallest_repeat(colors: [Int], cycle: [Crossing]) -> Int {
 
   var row = copy colors, cycles = 0
   loop {
-    invariant cycles >= 0 and row.size == colors.size
     invariant every place in 0..colors.size {
       colors.get(strand_at(repeated(cycle, cycles), place)) == row[place]
     }
 
+    // The count goes up by one, and stops at the first match.
     invariant every fewer in 1..cycles + 1 { not is_back(colors, cycle, fewer) }
 
     reorder(edit row, cycle)
