@@ -19,3 +19,18 @@
 5. Groups that never cross, and strands that always lie above the rest, are reported as loose, and a
    plait that holds together isn't.
 6. The picture shows on top the ribbon that is on top.
+
+## Other rules
+- Ribbons of the same color count as alike in the repeat, however the color is spelled. The repeat is
+  about the order of the colors across the plait after whole cycles.
+- The main weave is the largest set of strands that hold each other. It's never named as a loose
+  layer or dashed, so a woven plait on top of one stray strand is reported as that strand lying
+  beneath. If two sets tie for largest, every strand is loose.
+- Step pictures show each move as the hand makes it, with nothing canceled. Their captions are the
+  program's own wording of the move, to show how it was understood.
+- Without `--cycles`, the plait has the fewest whole color repeats that give it 18 rows of crossings.
+- Each crossing is packed as high as it can go, so of two separate groups, the one with fewer
+  crossings finishes early and hangs straight.
+- A see-through color is refused, since it would hide which ribbon is on top.
+- `--out` may not name the pattern, and a run that fails leaves an earlier picture as it was.
+- Nothing limits the moves or the cycles. The SVG is built in memory, at 1 to 2 KB a crossing.
