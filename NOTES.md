@@ -28,7 +28,8 @@
   beneath. If two sets tie for largest, every strand is loose.
 - Step pictures show each move as the hand makes it, with nothing canceled. Their captions are the
   program's own wording of the move, to show how it was understood.
-- Without `--cycles`, the plait has the fewest whole color repeats that give it 18 rows of crossings.
+- Without `--cycles`, the plait has the fewest whole color repeats that give it 18 rows of crossings,
+  not counting those that cancel between cycles.
 - Each crossing is packed as high as it can go, so of two separate groups, the one with fewer
   crossings finishes early and hangs straight.
 - A see-through color is refused, since it would hide which ribbon is on top.
