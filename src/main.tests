@@ -77,6 +77,76 @@ test "a strand that's only caught at the ends is loose, and the report says why"
   })
 }
 
+const eight_colors: List<Text> = [
+  "crimson", "gold", "teal", "navy", "plum", "tan", "white", "black",
+]
+
+// Writes a pattern that has these moves from line 2 on, and runs the tool to save its picture.
+fn run_moves(strands: Int, moves: Str) -> CommandResult {
+  write_file("p.braid", "colors: {eight_colors[..strands].join(", ")}\n{moves}\n")
+  run_command("p.braid -o p.svg")
+}
+
+// What the tool says of moves that it has to refuse, without writing a picture.
+fn refusal(strands: Int, moves: Str) -> Text {
+  result = run_moves(strands, moves)
+  expect result.exit_code == 1 and result.stdout == "" and read_file("p.svg") is none
+  result.stderr
+}
+
+test "the everyday plait can be written by naming the strands that are crossed" with scenarios {
+  with_tool(() => {
+    expect run_moves(3, "Take strand 1 over strand 2.\nTake strand 3 over strand 2.").stderr == """
+      One cycle is 2 moves on 3 strands, and makes 2 crossings.
+      The colors repeat after 3 cycles.
+      Every strand is woven in.
+
+      """
+  })
+}
+
+test "named strands give the same picture and report as counts" with scenarios {
+  (strands, named, counted, crossings) = each(
+    (
+      4,
+      "Take strand 4 over strand 2.\nTake strand 1 over strand 3.\nTake strand 2 over strand 3.",
+      "right over 2\nleft over 2\nstrand 2 to the right over 1",
+      5,
+    ),
+    (
+      4,
+      "Take strand 1 under strand 3 and back over strand 3.\nTake ribbon 4 under ribbon two and over ribbon two.",
+      "left under 2 back over 1\nright under 2 back over 1",
+      6,
+    ),
+    (
+      8,
+      "Take strand 2 under strand 3 and over strand 8.\nTake strand 5 over strand 4 and under two strands.",
+      "strand 2 to the right under 1 over 5\nstrand 5 to the left over 1 under 2",
+      9,
+    ),
+  )
+
+  with_tool(() => {
+    result = run_moves(strands, named)
+    picture = read_file("p.svg")
+    expect result.exit_code == 0 and result.stderr.contains("makes {crossings} crossings")
+    expect run_moves(strands, counted) == result
+    expect read_file("p.svg") == picture
+  })
+}
+
+test "a named strand that can't be crossed is refused" with scenarios {
+  with_tool(() => {
+    expect refusal(5, "Take strand 1 over strand 2.\nTake strand 3 to the right over strand 1.")
+      == "braid: line 3: strand 1 lies to the left, but the move says to go right\n"
+    expect refusal(5, "Take strand 1 over strand 1.")
+      == "braid: line 2: strand 1 is the one in hand, so it can't be crossed\n"
+    expect refusal(5, "Take strand 1 over strand 6.")
+      == "braid: line 2: there's no strand 6, since they go from 1 to 5\n"
+  })
+}
+
 test "the picture is printed or saved" with scenarios {
   with_tool(() => {
     printed = run_command("three")
