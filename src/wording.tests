@@ -1,0 +1,111 @@
+// However a move is worded, it's made as it was meant or else refused. These tests write moves in a
+// teacher's words, and compare what the program makes of them with a hand on a row of strands.
+import ./crossings { Side, StrandCount, starting_order }
+import ./helpers { stories }
+import ./moves { Level }
+import ./pattern
+
+// The strands that the one in hand passes, and whether it goes over each.
+type Story = List<(Int, Bool)>
+
+// The strand that the program moves and its story, or none if the line is refused.
+fn made(strands: StrandCount, line: Str) -> (Int, Story)? {
+  parsed = pattern.parse("colors: red{", red".repeat(strands - 1)}\n{line}") catch _ { return none }
+  start = parsed.steps[0].move.start
+  (start, stories(strands, parsed.cycle())[start])
+}
+
+// `row` has the strands from left to right, each known by its place when the move began.
+type Hand { row: List<Int>, held: Int, heading: Side?, story: Story = [] }
+
+fn Hand.new(strands: StrandCount, held: Int) -> Hand {
+  heading: Side? = if held == 0 { :right } else if held == strands - 1 { :left } else { none }
+  Hand { row: starting_order(strands), held, heading }
+}
+
+// Passes the next strand and returns it, or none if there isn't one to pass.
+fn Hand.pass_one(edit self, level: Level) -> Int? {
+  place = try @row.find(@held)
+  next = if (try @heading) is :left { place - 1 } else { place + 1 }
+  passed = try @row.get(next)
+  @row.swap(place, next)
+  @story.push((passed, level is :over))
+  passed
+}
+
+type Turn = unsaid | back | to(Side)
+type Reach = count | strand
+type Noun = strand | ribbon
+
+data Pass { turn: Turn, level: Level, reach: Reach, pick: u8, noun: Noun, is_terse: Bool }
+
+// This can be a little out of range at either end.
+fn Pass.number(self, strands: StrandCount) -> Int { (Int(@pick) + 1) % (strands + 2) }
+
+// The hand after this pass, or none if the pass is a mistake.
+fn Hand.after(self, pass: Pass) -> Hand? {
+  var hand = copy self
+  number = pass.number(@row.size)
+  match pass.turn {
+    :unsaid => {}
+    :back => hand.heading = if @story.is_empty() { return none } else { (try @heading).opposite() }
+    :to(side) => hand.heading = side
+  }
+
+  if pass.reach is :count {
+    if number == 0 { return none }
+    for _ in 0..number { _ = try hand.pass_one(pass.level) }
+    return hand
+  }
+
+  // A hand that's sent the wrong way, or after a strand that it can't cross, runs off the edge.
+  if pass.turn is :unsaid {
+    hand.heading = if (try @row.find(number - 1)) < (try @row.find(@held)) { :left } else { :right }
+  }
+
+  while (try hand.pass_one(pass.level)) != number - 1 {}
+  hand
+}
+
+const spelled: List<Text> = [
+  "zero", "one", "two", "three", "four", "five", "six", "seven", "eight", "nine", "ten", "eleven",
+  "twelve", "thirteen",
+]
+
+fn Pass.words(self, strands: StrandCount) -> Text {
+  number = @number(strands)
+  turn = match @turn {
+    :unsaid => ""
+    :back => "back "
+    :to(side) => "to the {side.name} "
+  }
+
+  reach = match (@reach, @is_terse) {
+    (:count, true) => "{number}"
+    (:count, false) => "{spelled[number]} {@noun.name}{if number == 1 { "" } else { "s" }}"
+    (:strand, true) => "{@noun.name} {number}"
+    (:strand, false) => "the {@noun.name} {spelled[number]}"
+  }
+
+  "{turn}{@level.name} {reach}"
+}
+
+test "the strand in hand passes exactly the strands that are counted or named" (
+  strands: StrandCount,
+  pick: u8,
+  passes: List<Pass>,
+) {
+  held = Int(pick) % strands
+  var hand = Hand(strands, held), line = "Take strand {held + 1}"
+  for pass in passes {
+    longer = "{line}{if hand.story.is_empty() { "" } else { ", and" }} {pass.words(strands)}"
+    next = hand.after(pass) else {
+      expect made(strands, longer) is none
+      continue
+    }
+
+    expect made(strands, longer) == (held, next.story)
+    hand = next
+    line = longer
+  }
+}
