@@ -12,15 +12,18 @@
   the two ends of the plait, and the strand hangs free all the way between.
 
 ## Rules that must always hold
-1. The strand that I take goes over and under exactly the strands that I said.
+1. The strand that I name is the one that moves, and it goes over and under exactly the strands that
+   I said.
 2. Only crossings that undo each other are canceled, and no such pair is left.
 3. Packing the crossings never changes which strand lies on top.
 4. The color repeat is the exact smallest number of cycles.
 5. Groups that never cross, and strands that always lie above the rest, are reported as loose, and a
    plait that holds together isn't.
 6. The picture shows on top the ribbon that is on top.
+7. Every move is either read as README.md describes or refused. None is drawn as some other move.
 
 ## Other rules
+- Only the singular names a strand, so "over strands 2" is a count.
 - Ribbons of the same color count as alike in the repeat, however the color is spelled. The repeat is
   about the order of the colors across the plait after whole cycles.
 - The main weave is the largest set of strands that hold each other. It's never named as a loose

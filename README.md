@@ -37,9 +37,18 @@ Each line after that is a move, and together they make one cycle.
 | take an inner strand away from a side | `Take the second strand from the right over one.` |
 | choose the direction | `Take strand 3 to the left under two.` |
 | turn around partway | `Take the leftmost strand under two and back over one.` |
+| name the strand that's crossed | `Take strand 4 over strand 2.`, or `ribbon 4 over ribbon two` |
 
-A move counts the strands as they lie at that moment. The report and the tags in the pictures number
-them by where they started.
+**A bare number is a count.** `over 3` and `over three strands` both pass three strands. Recipes often
+mean strand 3 by "over 3", and for that you have to write `over strand 3`.
+
+The hand heads toward a named strand, and passes it and every strand on the way, all at that level.
+You needn't give a direction, and a count that follows carries on the same way unless it's turned.
+It's a mistake to give a direction that points away from the named strand, or to name the strand in
+hand or one that doesn't exist.
+
+A move numbers the strands from the left, as they lie when that move begins. The report and the tags
+in the pictures number them by where they started.
 
 ## What's proved, and what's tested
 

@@ -51,15 +51,17 @@ fn parse_ribbons(names: Str, line: Int) -> Ribbons {
 }
 
 fn parse_step(phrase: Str, strands: StrandCount, line: Int) -> Step {
-  move = phrases.parse(phrase, strands) catch e { fail Mistake { line, message: e.message() } }
-  crossings = move.expand(strands) catch e {
-    fail Mistake {
-      line,
-      message: "the strand can't go {e.leg.level.name} {e.leg.count}, since it has {e.room} to its {e.leg.toward.name}",
+  {
+    move = phrases.parse(phrase, strands)
+    Step { move, crossings: move.expand(strands) }
+  } catch e {
+    message = match e {
+      PhraseError(problem) => problem.message()
+      OffTheEdge(problem) => problem.message()
     }
-  }
 
-  Step { move, crossings }
+    fail Mistake { line, message }
+  }
 }
 
 pub fn parse(source: Str) -> Pattern {

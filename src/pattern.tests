@@ -46,6 +46,9 @@ test "a mistake is reported with its line" {
     == "line 2: expected how many strands, from one up, but the line ends"
   expect complaint(three + "\nleft over 1 under 2")
     == "line 3: the strand can't go under 2, since it has 1 to its right"
+  huge = Int.max_value()
+  expect complaint(three + "left over {huge} over {huge} under strand 2")
+    == "line 2: the strand can't go over {huge}, since it has 2 to its right"
 }
 
 test "a damaged pattern is read or refused, without a panic" (position: u16, piece: Text) {

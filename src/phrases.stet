@@ -7,6 +7,8 @@ pub type PhraseError =
   | no_such_strand(number: Int, strands: Int)
   | no_direction
   | nothing_to_go_back_from
+  | crosses_itself(number: Int)
+  | heads_away(number: Int, written: Side)
 
 pub fn PhraseError.message(self) -> Text {
   match self {
@@ -16,6 +18,8 @@ pub fn PhraseError.message(self) -> Text {
       "there's no strand {number}, since they go from 1 to {strands}"
     :no_direction => "say which way an inner strand goes, as in \"to the left over one\""
     :nothing_to_go_back_from => "a strand can't go \"back\" before it has moved"
+    :crosses_itself(number) => "strand {number} is the one in hand, so it can't be crossed"
+    :heads_away(number, written) => "strand {number} lies to the {written.opposite().name}, but the move says to go {written.name}"
   }
 }
 
@@ -29,36 +33,50 @@ const ordinals: List<Text> = [
 ]
 
 // These only make a move read well, and are skipped wherever they stand.
-const fillers: List<Text> = [
-  "take", "bring", "the", "and", "then", "strand", "strands", "ribbon", "ribbons",
-]
+const fillers: List<Text> = ["take", "bring", "the", "and", "then", "strands", "ribbons"]
+
+// These are skipped too, but they make "over strand 2" differ from "over 2".
+const nouns: List<Text> = ["strand", "ribbon"]
+
+type Word { text: Text, follows_noun: Bool }
 
 // The words of a move that haven't been read yet.
-type Words { left: Deque<Text> }
+type Words { left: Deque<Word> }
 
 fn Words.new(phrase: Str) -> Words {
   plain = phrase.trim().trim_suffix(".").replace(",", " ").lower_ascii()
-  words = plain.words().map(word => Text(word)).filter(word => not fillers.has(word))
-  Words { left: Deque.of(words) }
+  var left = Deque<Word>(), follows_noun = false
+  for text in plain.words().map(word => Text(word)).filter(word => not fillers.has(word)) {
+    is_noun = nouns.has(text)
+    if not is_noun { left.push_back(Word { text, follows_noun }) }
+    follows_noun = is_noun
+  }
+
+  Words { left }
 }
 
 // Reads the next word if `meaning` makes something of it.
 fn Words.read<T: Plain>(edit self, meaning: fn(Str) -> T?) -> T? {
-  found = try meaning(try @left.first())
+  found = try meaning(try @left.first()?.text)
   @left.pop_front()
   found
 }
 
 fn Words.skip(edit self, wanted: Str) -> Bool {
-  is_next = @left.first() is some(word) and word == wanted
+  is_next = @left.first() is some(word) and word.text == wanted
   if is_next { @left.pop_front() }
   is_next
 }
 
-fn Words.expected(self, what: Str) -> PhraseError { :expected(what, @left.first()) }
+fn Words.expected(self, what: Str) -> PhraseError { :expected(what, @left.first()?.text) }
 
 fn Words.side(edit self) -> Side {
   @read(Side.from_name) else fail @expected("\"left\" or \"right\"")
+}
+
+// Reads the number in "strand 2" or "ribbon two".
+fn Words.named_strand(edit self) -> Int? {
+  if (try @left.first()).follows_noun { @read(cardinal) } else { none }
 }
 
 fn position_in(names: [Text], word: Str) -> Int? { try names.find_where(name => name == word) + 1 }
@@ -96,26 +114,42 @@ fn read_strand(edit words: Words, strands: StrandCount) -> (Int, Side?) {
   (place_from(:left, number, strands), heading)
 }
 
+// Reads the direction that's written for the next pass, if there is one.
+fn read_direction(edit words: Words, earlier: [Leg]) -> Side? {
+  if words.skip("back") {
+    previous = earlier.last() else fail PhraseError.nothing_to_go_back_from
+    return previous.toward.opposite()
+  }
+
+  if words.skip("to") { return words.side() }
+  words.read(Side.from_name)
+}
+
 pub fn parse(phrase: Str, strands: StrandCount) -> Move {
   claim if succeeds { 0 <= result.start < strands }
 
   var words = Words(phrase), legs = List<Leg>()
   (start, first_heading) = read_strand(edit words, strands)
-  var heading = first_heading
+  var place = start, followed = 0  // The hand is at `place` after the first `followed` legs.
   loop {
-    if words.skip("back") {
-      previous = legs.last() else fail PhraseError.nothing_to_go_back_from
-      heading = previous.toward.opposite()
-    } else if words.skip("to") {
-      heading = words.side()
-    } else if words.read(Side.from_name) is some(side) {
-      heading = side
+    written = read_direction(edit words, legs)
+    level = words.read(Level.from_name) else fail words.expected("\"over\" or \"under\"")
+    if words.named_strand() is some(number) {
+      for earlier in legs[followed..] { place = earlier.end(place, strands) }
+      followed = legs.size
+
+      target = place_from(:left, number, strands)
+      if target == start { fail PhraseError.crosses_itself(number) }
+      leg = moves.leg_past(target, start, place, level)
+      if written is some(side) and side != leg.toward { fail PhraseError.heads_away(number, side) }
+      legs.push(leg)
+    } else {
+      passed = words.read(count) else fail words.expected("how many strands, from one up")
+      toward =
+        written else legs.last()?.toward else first_heading else fail PhraseError.no_direction
+      legs.push(Leg { toward, level, count: passed })
     }
 
-    level = words.read(Level.from_name) else fail words.expected("\"over\" or \"under\"")
-    passed = words.read(count) else fail words.expected("how many strands, from one up")
-    toward = heading else fail PhraseError.no_direction
-    legs.push(Leg { toward, level, count: passed })
     if words.left.is_empty() { return Move { start, legs } }
   }
 }

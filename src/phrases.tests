@@ -2,7 +2,7 @@
 fn reworded(phrase: Str) -> Text { describe(parse(phrase, 5), 5) }
 
 fn complaint(phrase: Str) -> Text {
-  _ = parse(phrase, 5) catch e { return e.message() }
+  _ = parse(phrase, 5) catch PhraseError(e) { return e.message() }
   "accepted"
 }
 
@@ -35,6 +35,17 @@ test "a strand heads away from the side that it's counted from, until it's turne
     == "Take the rightmost strand under three, back over one, under one and back over one."
 }
 
+test "a named strand sets the direction, and a bare number is still a count" {
+  expect reworded("Take strand 1 under strand 3 {each("and", "and back")} over strand 3.")
+    == "Take the leftmost strand under two and back over one."
+  expect reworded("second from the right over strand 5")
+    == "Take the second strand from the right to the right over one."
+  expect reworded("strand 3 left over Ribbon One, under strand 2, over 1")
+    == "Take the third strand from the left to the left over two, back under two and over one."
+  expect reworded("strand 1 over {each("3", "three strands", "the three ribbons")}")
+    == "Take the leftmost strand over three."
+}
+
 test "a move that can't be followed is explained" {
   expect complaint("strand 3 over 1")
     == "say which way an inner strand goes, as in \"to the left over one\""
@@ -46,6 +57,13 @@ test "a move that can't be followed is explained" {
   expect complaint("left over 0") == "expected how many strands, from one up, but found \"0\""
   expect complaint("left over -1") == "expected how many strands, from one up, but found \"-1\""
   expect complaint("second from top over 1") == "expected \"left\" or \"right\", but found \"top\""
+  expect complaint("strand 3 right over strand 2")
+    == "strand 2 lies to the left, but the move says to go right"
+  expect complaint("left over 1 back under strand 3")
+    == "strand 3 lies to the right, but the move says to go left"
+  expect complaint("left over strand 0") == "there's no strand 0, since they go from 1 to 5"
+  expect complaint("left over strand")
+    == "expected how many strands, from one up, but the line ends"
   expect complaint("hello").starts_with("expected a strand")
 }
 
