@@ -147,6 +147,18 @@ test "a named strand that can't be crossed is refused" with scenarios {
   })
 }
 
+test "two moves on one line are refused" with scenarios {
+  (strands, moves) = each(
+    (3, "Take the left strand over one, then take the right strand over one."),
+    (5, "left over 2, right over 2"),
+  )
+
+  with_tool(() => {
+    expect refusal(strands, moves)
+      == "braid: line 2: each move needs its own line. To turn the same strand, write \"back\", \"to the left\" or \"to the right\"\n"
+  })
+}
+
 test "the picture is printed or saved" with scenarios {
   with_tool(() => {
     printed = run_command("three")
