@@ -109,3 +109,42 @@ test "the strand in hand passes exactly the strands that are counted or named" (
     line = longer
   }
 }
+
+// Every way to pick up the strand at `place` and send it to one side, ready for "over" or "under".
+fn pickups(strands: StrandCount, place: Int, toward: Side) -> List<Text> {
+  var all: List<Text> = [
+    "strand {place + 1} {toward.name}",
+    "Take ribbon {spelled[place + 1]} to the {toward.name}",
+    "bring the strand {strands - place} from the right to the {toward.name}",
+  ]
+
+  if place == 0 or place == strands - 1 {
+    side = toward.opposite().name
+    all.extend([side, "{side}most", "Take the {side} strand", "bring the {side}most ribbon"])
+  }
+
+  all
+}
+
+data Wording { pick: u8, toward: Side, style: u8, level: Level, is_named: Bool }
+
+// A move past one neighbor. An outer strand is as likely as all the inner ones together.
+fn Wording.line(self, strands: StrandCount) -> Text {
+  from_edge = if @pick % 2 == 0 { 0 } else { Int(@pick) / 2 % (strands - 1) }
+  place = if @toward is :right { from_edge } else { strands - 1 - from_edge }
+  styles = pickups(strands, place, @toward)
+  reach = if @is_named { "strand {place + 1 + @toward.step}" } else { "one" }
+  "{styles[Int(@style) % styles.size]} {@level.name} {reach}"
+}
+
+test "two moves that are each accepted never pass for one" (
+  strands: StrandCount,
+  first: Wording,
+  second: Wording,
+) {
+  (one, other) = (first.line(strands), second.line(strands))
+  expect made(strands, one) is not none and made(strands, other) is not none
+  for joint in [" ", ", ", " and ", ", then ", ". ", "; "] {
+    expect made(strands, "{one}{joint}{other}") is none
+  }
+}
