@@ -29,7 +29,7 @@ It exits with 1 for a mistake in the pattern, 2 for a wrong option or a file tha
     Take the rightmost strand over one.
 
 `colors:` has a CSS color name or code for each strand, from left to right. The title is optional.
-Each line after that is a move, and together they make one cycle.
+Each line after that is one move, and together they make one cycle.
 
 | To | Write |
 |-|-|
@@ -46,6 +46,10 @@ The hand heads toward a named strand, and passes it and every strand on the way,
 You needn't give a direction, and a count that follows carries on the same way unless it's turned.
 It's a mistake to give a direction that points away from the named strand, or to name the strand in
 hand or one that doesn't exist.
+
+Once a strand has passed another, write a direction as `back`, `to the left` or `to the right`. A bare
+`left` or `right` works only before the first pass, as in `strand 3 left under 2`. After it, that
+looks like a second move on the line, and is refused.
 
 A move numbers the strands from the left, as they lie when that move begins. The report and the tags
 in the pictures number them by where they started.

@@ -7,6 +7,7 @@ pub type PhraseError =
   | no_such_strand(number: Int, strands: Int)
   | no_direction
   | nothing_to_go_back_from
+  | second_move
   | crosses_itself(number: Int)
   | heads_away(number: Int, written: Side)
 
@@ -18,6 +19,7 @@ pub fn PhraseError.message(self) -> Text {
       "there's no strand {number}, since they go from 1 to {strands}"
     :no_direction => "say which way an inner strand goes, as in \"to the left over one\""
     :nothing_to_go_back_from => "a strand can't go \"back\" before it has moved"
+    :second_move => "each move needs its own line. To turn the same strand, write \"back\", \"to the left\" or \"to the right\""
     :crosses_itself(number) => "strand {number} is the one in hand, so it can't be crossed"
     :heads_away(number, written) => "strand {number} lies to the {written.opposite().name}, but the move says to go {written.name}"
   }
@@ -122,7 +124,11 @@ fn read_direction(edit words: Words, earlier: [Leg]) -> Side? {
   }
 
   if words.skip("to") { return words.side() }
-  words.read(Side.from_name)
+
+  // After a pass, a bare side can't be told from the start of a move such as "right over two".
+  side = try words.read(Side.from_name)
+  if not earlier.is_empty() { fail PhraseError.second_move }
+  side
 }
 
 pub fn parse(phrase: Str, strands: StrandCount) -> Move {

@@ -11,7 +11,7 @@ test "a move can be a sentence or a shorthand" {
     "Take the leftmost strand over two and under one.",
     "left over 2 under 1",
     "  strand 1 to the right OVER two strands, then under one ",
-    "the first from the left over 2, right under 1",
+    "the first from the left over 2, to the right under 1",
   )
 
   expect parse(phrase, 5) == Move {
@@ -31,7 +31,7 @@ test "a strand heads away from the side that it's counted from, until it's turne
   expect reworded("strand 5 under 4") == "Take the rightmost strand under four."
   expect reworded("strand 3 left under 2")
     == "Take the third strand from the left to the left under two."
-  expect reworded("right under 3 back over 1 under 1 left over 1")
+  expect reworded("right under 3 back over 1 under 1 to the left over 1")
     == "Take the rightmost strand under three, back over one, under one and back over one."
 }
 
@@ -61,6 +61,8 @@ test "a move that can't be followed is explained" {
     == "strand 2 lies to the left, but the move says to go right"
   expect complaint("left over 1 back under strand 3")
     == "strand 3 lies to the right, but the move says to go left"
+  expect complaint("left over 2 {each("left", "right")} under {each("1", "strand 2")}")
+    .starts_with("each move needs its own line")
   expect complaint("left over strand 0") == "there's no strand 0, since they go from 1 to 5"
   expect complaint("left over strand")
     == "expected how many strands, from one up, but the line ends"
