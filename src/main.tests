@@ -159,6 +159,22 @@ test "two moves on one line are refused" with scenarios {
   })
 }
 
+test "a move that picks up several strands is refused" with scenarios {
+  move = each("Take the two right strands over one.", "Take two strands from the left over two.")
+  with_tool(() => {
+    expect refusal(5, move)
+      == "braid: line 2: a move takes one strand, so \"strands\" can't come before its first \"over\" or \"under\"\n"
+  })
+}
+
+test "the second right strand is refused, with a wording that works" with scenarios {
+  with_tool(() => {
+    expect refusal(5, "Take the second right strand over one.")
+      == "braid: line 2: \"right\" can't come between the number and \"strand\": pick the strand as in \"second from the right\"\n"
+    expect run_moves(5, "Take the second from the right over one.").exit_code == 0
+  })
+}
+
 test "the picture is printed or saved" with scenarios {
   with_tool(() => {
     printed = run_command("three")
