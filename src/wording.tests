@@ -148,3 +148,36 @@ test "two moves that are each accepted never pass for one" (
     expect made(strands, "{one}{joint}{other}") is none
   }
 }
+
+// Ways that a teacher might pick up the Nth strand from a side, and whether each has to be
+// accepted.
+fn word_orders(number: Str, side: Str, noun: Str) -> List<(Text, Bool)> {
+  [
+    ("the {number} {noun} from the {side}", true),
+    ("{noun} {number} from the {side}", true),
+    ("the {number} {side} {noun}", false),
+    ("the {number} {side}most {noun}", false),
+    ("the {number} {side}-hand {noun}", false),
+    ("the {number} to {side} {noun}", false),
+    ("the {number} from the {side} {noun}", false),
+    ("the {number} {noun} on the {side}", false),
+    ("the {side} {number} {noun}", false),
+    ("the {side} {noun} {number}", false),
+  ]
+}
+
+const nth: List<Text> = ["first", "second", "third", "fourth"]
+
+test "the strand that's picked up is the one that's meant, and never stands in for several" {
+  (number, side, noun) = (each(1..=4), each(Side.all), each(Noun.all).name)
+  written = each(Text(nth[number - 1]), Text(spelled[number]), "{number}")
+  meant = if side is :left { number - 1 } else { 6 - number }
+  for (pickup, must_work) in word_orders(written, side.name, noun) {
+    picked = made(6, "Take {pickup} over one.")?.0
+    expect picked == meant or (picked is none and not must_work)
+  }
+
+  for (pickup, _) in word_orders(written, side.name, "{noun}s") {
+    expect made(6, "Take {pickup} over one.") is none
+  }
+}
