@@ -47,6 +47,10 @@ You needn't give a direction, and a count that follows carries on the same way u
 It's a mistake to give a direction that points away from the named strand, or to name the strand in
 hand or one that doesn't exist.
 
+A move takes one strand, so one that picks up `strands` or `ribbons` is refused. So is one with `left`
+or `right` between the number and the word `strand` or `ribbon`. For "the second right strand", write
+`the second from the right` or `the second strand from the right`.
+
 Once a strand has passed another, write a direction as `back`, `to the left` or `to the right`. A bare
 `left` or `right` works only before the first pass, as in `strand 3 left under 2`. After it, that
 looks like a second move on the line, and is refused.

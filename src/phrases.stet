@@ -7,6 +7,8 @@ pub type PhraseError =
   | no_such_strand(number: Int, strands: Int)
   | no_direction
   | nothing_to_go_back_from
+  | several_strands(plural: Text)
+  | side_before_noun(side: Text, noun: Text)
   | second_move
   | crosses_itself(number: Int)
   | heads_away(number: Int, written: Side)
@@ -19,6 +21,9 @@ pub fn PhraseError.message(self) -> Text {
       "there's no strand {number}, since they go from 1 to {strands}"
     :no_direction => "say which way an inner strand goes, as in \"to the left over one\""
     :nothing_to_go_back_from => "a strand can't go \"back\" before it has moved"
+    :several_strands(plural) =>
+      "a move takes one strand, so \"{plural}\" can't come before its first \"over\" or \"under\""
+    :side_before_noun(side, noun) => "\"{side}\" can't come between the number and \"{noun}\": pick the strand as in \"second from the right\""
     :second_move => "each move needs its own line. To turn the same strand, write \"back\", \"to the left\" or \"to the right\""
     :crosses_itself(number) => "strand {number} is the one in hand, so it can't be crossed"
     :heads_away(number, written) => "strand {number} lies to the {written.opposite().name}, but the move says to go {written.name}"
@@ -35,22 +40,28 @@ const ordinals: List<Text> = [
 ]
 
 // These only make a move read well, and are skipped wherever they stand.
-const fillers: List<Text> = ["take", "bring", "the", "and", "then", "strands", "ribbons"]
+const fillers: List<Text> = ["take", "bring", "the", "and", "then"]
 
-// These are skipped too, but they make "over strand 2" differ from "over 2".
+// These are skipped too, but where they stand matters: "over strand 2" isn't "over 2", and "take
+// two strands" isn't "take strand two".
 const nouns: List<Text> = ["strand", "ribbon"]
+const plurals: List<Text> = ["strands", "ribbons"]
 
 type Word { text: Text, follows_noun: Bool }
 
 // The words of a move that haven't been read yet.
 type Words { left: Deque<Word> }
 
-fn Words.new(phrase: Str) -> Words {
+fn split_words(phrase: Str) -> List<Text> {
   plain = phrase.trim().trim_suffix(".").replace(",", " ").lower_ascii()
+  plain.words().map(word => Text(word)).filter(word => not fillers.has(word))
+}
+
+fn Words.new(texts: [Text]) -> Words {
   var left = Deque<Word>(), follows_noun = false
-  for text in plain.words().map(word => Text(word)).filter(word => not fillers.has(word)) {
+  for text in texts {
     is_noun = nouns.has(text)
-    if not is_noun { left.push_back(Word { text, follows_noun }) }
+    if not is_noun and not plurals.has(text) { left.push_back(Word { text, follows_noun }) }
     follows_noun = is_noun
   }
 
@@ -85,6 +96,8 @@ fn position_in(names: [Text], word: Str) -> Int? { try names.find_where(name => 
 
 fn cardinal(word: Str) -> Int? { word.parse_digits(10) else position_in(cardinals, word) }
 
+fn strand_number(word: Str) -> Int? { cardinal(word) else position_in(ordinals, word) }
+
 fn count(word: Str) -> Count? { Count.of(try cardinal(word)) }
 
 table outer_side(word: Str) -> Side? {
@@ -98,15 +111,31 @@ fn place_from(side: Side, number: Int, strands: StrandCount) -> Int {
   if side is :left { number - 1 } else { strands - number }
 }
 
+// Refuses the ways of picking up that would mean another strand once their nouns are skipped, such
+// as "two strands from the left" and "the second right strand".
+fn check_pickup(texts: [Text]) {
+  first_pass = texts.find_where(word => Level.from_name(word) is not none) else return
+  pickup = texts[..first_pass]
+  if pickup.first_where(word => plurals.has(word)) is some(plural) {
+    fail PhraseError.several_strands(plural)
+  }
+
+  number_at = pickup.find_where(word => strand_number(word) is not none) else return
+  from_number = pickup[number_at..]
+  side_at = from_number.find_where(word => Side.from_name(word) is not none) else return
+  if from_number[side_at..].first_where(word => nouns.has(word)) is some(noun) {
+    fail PhraseError.side_before_noun(from_number[side_at], noun)
+  }
+}
+
 // Reads which strand is picked up. One that's counted from a side heads away from that side unless
 // it's told otherwise, and so does an outer one.
 fn read_strand(edit words: Words, strands: StrandCount) -> (Int, Side?) {
   if words.read(outer_side) is some(side) { return (place_from(side, 1, strands), side.opposite()) }
 
-  number = words.read(word => cardinal(word) else position_in(ordinals, word))
-    else fail words.expected(
-      "a strand, such as \"leftmost\", \"second from the right\" or \"strand 3\""
-    )
+  number = words.read(strand_number) else fail words.expected(
+    "a strand, such as \"leftmost\", \"second from the right\" or \"strand 3\""
+  )
   if words.skip("from") {
     side = words.side()
     return (place_from(side, number, strands), side.opposite())
@@ -134,7 +163,10 @@ fn read_direction(edit words: Words, earlier: [Leg]) -> Side? {
 pub fn parse(phrase: Str, strands: StrandCount) -> Move {
   claim if succeeds { 0 <= result.start < strands }
 
-  var words = Words(phrase), legs = List<Leg>()
+  texts = split_words(phrase)
+  check_pickup(texts)
+
+  var words = Words(texts), legs = List<Leg>()
   (start, first_heading) = read_strand(edit words, strands)
   var place = start, followed = 0  // The hand is at `place` after the first `followed` legs.
   loop {

@@ -69,6 +69,17 @@ test "a move that can't be followed is explained" {
   expect complaint("hello").starts_with("expected a strand")
 }
 
+test "only the words that pick up the strand are held to the singular and to their order" {
+  expect complaint("Take {each("the left ribbons", "both strands", "strands 1 and 2")} over one.")
+    .starts_with("a move takes one strand")
+  expect complaint("Take ribbon 2 and the left ribbon over one.")
+    .starts_with("\"left\" can't come between the number and \"ribbon\"")
+  expect complaint("Take the left strand across two strands.")
+    == "expected \"over\" or \"under\", but found \"across\""
+  expect reworded("Take the second strand right over two strands, to the left under one strand.")
+    == "Take the second strand from the left to the right over two and back under one."
+}
+
 type SmallCount = Int where 1 <= it <= 11
 
 test "a described move reads back the same" (
