@@ -1,16 +1,5 @@
 # Notes
 
-## Open questions
-- **Does a crossing still "immediately undo" another if something unrelated happens between them?**
-  We say yes, as long as nothing touched either strand, since packing would draw the two back to back.
-  That holds from one cycle into the next too. Tangles that only come out by sliding a strand
-  past a crossing of two others are left as they are, and count as woven.
-- **Is a strand loose if it always lies beneath the rest, or between two layers?** The brief only
-  names those above. We say yes, and the same for several strands that lie above or beneath as one,
-  since none of them is woven in.
-- **Is a strand woven in by crossings that the next cycle undoes?** We say no. Those survive only at
-  the two ends of the plait, and the strand hangs free all the way between.
-
 ## Rules that must always hold
 1. The strand that I name is the one that moves, and it goes over and under exactly the strands that
    I said.
@@ -24,6 +13,12 @@
 
 ## Other rules
 - Only the singular names a strand, so "over strands 2" is a count.
+- Two crossings undo each other even if something unrelated happens between them, as long as nothing
+  touched either strand. That holds from one cycle into the next too.
+- A strand is loose if it always lies beneath the rest, or between two layers, and so are several
+  strands that lie above or beneath as one.
+- Crossings that the next cycle undoes don't weave a strand in, since they survive only at the two
+  ends of the plait.
 - Ribbons of the same color count as alike in the repeat, however the color is spelled. The repeat is
   about the order of the colors across the plait after whole cycles.
 - The main weave is the largest set of strands that hold each other. It's never named as a loose

@@ -19,6 +19,9 @@ examples/loose.braid is one that falls apart.
 It exits with 1 for a mistake in the pattern, 2 for a wrong option or a file that can't be read, and
 3 if the picture can't be written. A loose plait is still drawn, and exits with 0.
 
+The search for loose strands has one limit: a strand that only comes free by sliding past a crossing
+of two others is reported as woven in.
+
 ## Writing a pattern
 
     # A line that starts like this is a comment.
