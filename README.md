@@ -72,7 +72,8 @@ Proved, for any crossings:
 
 Only tested:
 - Reading a pattern, and turning its moves into crossings, apart from a proof that each single pass
-  goes the right way and over or under as it's told.
+  goes the right way and over or under as it's told. Moves in many wordings are compared with a model
+  of a hand on a row of strands.
 - Finding loose strands, which is compared with trying every way to split up to six strands in two.
 - That the search for the repeat ends, and that the stages above are joined up correctly.
 - The drawing, including that the ribbon on top is the one that's seen.
