@@ -17,7 +17,8 @@
 5. Groups that never cross, and strands that always lie above the rest, are reported as loose, and a
    plait that holds together isn't.
 6. The picture shows on top the ribbon that is on top.
-7. Every move is either read as README.md describes or refused. None is drawn as some other move.
+7. Every move in the forms that README.md gives is either read as described there or refused. None is
+   drawn as some other move.
 
 ## Other rules
 - Only the singular names a strand, so "over strands 2" is a count.
