@@ -1,5 +1,6 @@
 // What a braid is made of. Places are counted from 0 at the left, and a strand is known by the
 // place where it started.
+part proofs/crossings
 
 pub const min_strands = 3
 pub const max_strands = 12
@@ -52,6 +53,11 @@ pub spec fn strand_at(crossings: [Crossing], place: Int) -> Int {
   } else {
     strand_at(before, place)
   }
+}
+
+// The crossings of several cycles, one after another.
+pub spec fn repeated(cycle: [Crossing], cycles: Int) -> [Crossing] {
+  if cycles <= 0 { [] } else { repeated(cycle, cycles - 1) + cycle }
 }
 
 // The strands from left to right, before any crossing.
