@@ -1,25 +1,6 @@
 // Takes out the crossings that immediately undo each other.
 import ./crossings { Crossing, max_strands, strand_at }
-
-// The upper strand of `first` goes straight back over the lower one in `second`.
-spec fn undoes(second: Crossing, first: Crossing) -> Bool {
-  second.gap == first.gap and second.top_place() == first.moved(first.top_place())
-}
-
-// `next` would undo the crossing at `at`, whose strands nothing has touched since.
-spec fn would_undo(crossings: [Crossing], at: Int, next: Crossing) -> Bool {
-  0 <= at < crossings.size
-    and undoes(next, crossings[at])
-    and every between in at + 1..crossings.size { crossings[between].is_apart_from(next) }
-}
-
-spec fn has_no_undoing(crossings: [Crossing]) -> Bool {
-  every second in 0..crossings.size {
-    every first in 0..second {
-      not would_undo(crossings[..second], first, crossings[second])
-    }
-  }
-}
+import ./tidying { has_no_undoing, tidies_to, would_undo }
 
 // Adds a crossing, or removes the one that it undoes. Returns true if it canceled.
 fn add_or_cancel(edit kept: List<Crossing>, next: Crossing) -> Bool {
@@ -44,26 +25,35 @@ fn add_or_cancel(edit kept: List<Crossing>, next: Crossing) -> Bool {
 }
 
 pub fn cancel(crossings: [Crossing]) -> List<Crossing> {
+  claim tidies_to(crossings, result)
   claim has_no_undoing(result)
 
   // No ribbon ends up anywhere else than the hands would put it.
   claim every place in 0..max_strands { strand_at(result, place) == strand_at(crossings, place) }
 
   var kept = List<Crossing>()
+  proof tidying.tidies_to_itself([])
   for index, crossing in crossings {
+    invariant tidies_to(crossings[..index], kept)
     invariant every place in 0..max_strands {
       strand_at(kept, place) == strand_at(crossings[..index], place)
     }
 
     spec before = kept
+    proof tidying.tidies_within([], crossings[..index], before, [crossing])
+    prove tidies_to(crossings[..index + 1], before + [crossing])
     if add_or_cancel(edit kept, crossing) {
       prove every at in 0..before.size {
         if would_undo(before, at, crossing) {
-          has_no_undoing(before.without(at)) and every place in 0..max_strands {
-            strand_at(before.without(at), place) == strand_at(before + [crossing], place)
-          }
+          tidies_to(crossings[..index + 1], before.without(at))
+            and has_no_undoing(before.without(at))
+            and every place in 0..max_strands {
+              strand_at(before.without(at), place) == strand_at(before + [crossing], place)
+            }
         }
       } by {
+        tidying.strikes_out(before, at, crossing)
+        tidying.goes_on(crossings[..index + 1], before + [crossing], before.without(at))
         canceling_exposes_nothing(before, at, crossing)
         canceling_keeps_order(before, at, crossing)
       }

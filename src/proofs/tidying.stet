@@ -1,0 +1,114 @@
+// Longer ways to tidy, built from the two single steps.
+part of tidying
+
+proof fn tidies_by(before: [Crossing], tidying: Tidying) {
+  claim tidies_to(before, tidied(before, tidying.spots))
+}
+
+pub proof fn tidies_to_itself(crossings: [Crossing]) {
+  claim tidies_to(crossings, crossings)
+
+  tidies_by(crossings, Tidying { spots: [] })
+}
+
+proof fn one_more_step(start: [Crossing], now: [Crossing], at: Int) {
+  require tidies_to(start, now)
+  claim tidies_to(start, tidied_at(now, at))
+
+  prove every tidying: Tidying {
+    if tidied(start, tidying.spots) == now { tidies_to(start, tidied_at(now, at)) }
+  } by {
+    tidies_by(start, Tidying { spots: tidying.spots + [at] })
+  }
+}
+
+proof fn steps_within(
+  start: [Crossing],
+  above: [Crossing],
+  stretch: [Crossing],
+  below: [Crossing],
+  spots: [Int],
+) {
+  require tidies_to(start, above + stretch + below)
+  claim tidies_to(start, above + tidied(stretch, spots) + below)
+
+  if spots.last() is some(at) {
+    steps_within(start, above, stretch, below, spots[..spots.size - 1])
+    now = tidied(stretch, spots[..spots.size - 1])
+    if 0 <= at < now.size - 1 {
+      one_more_step(start, above + now + below, above.size + at)
+      prove tidied_at(above + now + below, above.size + at) == above + tidied_at(now, at) + below
+    }
+  }
+}
+
+// Tidying can carry on in any one stretch of the crossings.
+pub proof fn goes_on_within(
+  start: [Crossing],
+  above: [Crossing],
+  before: [Crossing],
+  after: [Crossing],
+  below: [Crossing],
+) {
+  require tidies_to(start, above + before + below), tidies_to(before, after)
+  claim tidies_to(start, above + after + below)
+
+  prove every tidying: Tidying {
+    if tidied(before, tidying.spots) == after { tidies_to(start, above + after + below) }
+  } by {
+    steps_within(start, above, before, below, tidying.spots)
+  }
+}
+
+pub proof fn goes_on(start: [Crossing], before: [Crossing], after: [Crossing]) {
+  require tidies_to(start, before), tidies_to(before, after)
+  claim tidies_to(start, after)
+
+  goes_on_within(start, [], before, after, [])
+}
+
+pub proof fn tidies_within(
+  above: [Crossing],
+  before: [Crossing],
+  after: [Crossing],
+  below: [Crossing],
+) {
+  require tidies_to(before, after)
+  claim tidies_to(above + before + below, above + after + below)
+
+  tidies_to_itself(above + before + below)
+  goes_on_within(above + before + below, above, before, after, below)
+}
+
+// A crossing slides either way past others that don't touch it.
+pub proof fn slides(crossing: Crossing, others: [Crossing]) {
+  require every other in others { other.is_apart_from(crossing) }
+  claim tidies_to(others + [crossing], [crossing] + others)
+  claim tidies_to([crossing] + others, others + [crossing])
+
+  tidies_to_itself(others + [crossing])
+  if others.last() is some(last) {
+    rest = others[..others.size - 1]
+    slides(crossing, rest)
+
+    one_more_step(others + [crossing], others + [crossing], rest.size)
+    prove tidied_at(others + [crossing], rest.size) == rest + [crossing] + [last]
+    goes_on_within(others + [crossing], [], rest + [crossing], [crossing] + rest, [last])
+
+    tidies_within([], [crossing] + rest, rest + [crossing], [last])
+    one_more_step([crossing] + others, rest + [crossing] + [last], rest.size)
+    prove tidied_at(rest + [crossing] + [last], rest.size) == others + [crossing]
+  }
+}
+
+pub proof fn strikes_out(crossings: [Crossing], at: Int, next: Crossing) {
+  require would_undo(crossings, at, next)
+  claim tidies_to(crossings + [next], crossings.without(at))
+
+  (above, between) = (crossings[..at + 1], crossings[at + 1..])
+  slides(next, between)
+  tidies_within(above, between + [next], [next] + between, [])
+  prove above + (between + [next]) == crossings + [next]
+  one_more_step(crossings + [next], above + [next] + between, at)
+  prove tidied_at(above + [next] + between, at) == crossings.without(at)
+}
