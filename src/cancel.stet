@@ -1,6 +1,6 @@
 // Takes out the crossings that immediately undo each other.
-import ./crossings { Crossing, max_strands, strand_at }
-import ./tidying { has_no_undoing, tidies_to, would_undo }
+import ./crossings { Crossing }
+import ./tidying { has_no_undoing, is_unharmed, tidies_to, would_undo }
 
 // Adds a crossing, or removes the one that it undoes. Returns true if it canceled.
 fn add_or_cancel(edit kept: List<Crossing>, next: Crossing) -> Bool {
@@ -27,35 +27,25 @@ fn add_or_cancel(edit kept: List<Crossing>, next: Crossing) -> Bool {
 pub fn cancel(crossings: [Crossing]) -> List<Crossing> {
   claim tidies_to(crossings, result)
   claim has_no_undoing(result)
-
-  // No ribbon ends up anywhere else than the hands would put it.
-  claim every place in 0..max_strands { strand_at(result, place) == strand_at(crossings, place) }
+  claim is_unharmed(crossings, result) by { tidying.does_no_harm(crossings, result) }
 
   var kept = List<Crossing>()
   proof tidying.tidies_to_itself([])
   for index, crossing in crossings {
     invariant tidies_to(crossings[..index], kept)
-    invariant every place in 0..max_strands {
-      strand_at(kept, place) == strand_at(crossings[..index], place)
-    }
 
     spec before = kept
     proof tidying.tidies_within([], crossings[..index], before, [crossing])
-    prove tidies_to(crossings[..index + 1], before + [crossing])
     if add_or_cancel(edit kept, crossing) {
       prove every at in 0..before.size {
         if would_undo(before, at, crossing) {
           tidies_to(crossings[..index + 1], before.without(at))
             and has_no_undoing(before.without(at))
-            and every place in 0..max_strands {
-              strand_at(before.without(at), place) == strand_at(before + [crossing], place)
-            }
         }
       } by {
         tidying.strikes_out(before, at, crossing)
         tidying.goes_on(crossings[..index + 1], before + [crossing], before.without(at))
         canceling_exposes_nothing(before, at, crossing)
-        canceling_keeps_order(before, at, crossing)
       }
     }
   }
@@ -81,17 +71,4 @@ pub fn steady_cycle(cycle: [Crossing]) -> Steady {
 proof fn canceling_exposes_nothing(kept: [Crossing], at: Int, next: Crossing) {
   require has_no_undoing(kept), would_undo(kept, at, next)
   claim has_no_undoing(kept.without(at))
-}
-
-proof fn canceling_keeps_order(kept: [Crossing], at: Int, next: Crossing) {
-  require would_undo(kept, at, next)
-  claim every place in 0..max_strands {
-    strand_at(kept.without(at), place) == strand_at(kept + [next], place)
-  }
-
-  if at < kept.size - 1 {
-    before = kept[..kept.size - 1]
-    canceling_keeps_order(before, at, next)
-    prove kept.without(at) == before.without(at) + [kept[kept.size - 1]]
-  }
 }

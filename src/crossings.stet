@@ -55,6 +55,18 @@ pub spec fn strand_at(crossings: [Crossing], place: Int) -> Int {
   }
 }
 
+// How often one strand goes over another to the right, less how often it does so to the left. No
+// pulling on a real braid can change this while its ends are held.
+pub spec fn winding(crossings: [Crossing], upper: Int, lower: Int) -> Int {
+  last = crossings.last() else return 0
+  before = crossings[..crossings.size - 1]
+  (left, right) = (strand_at(before, last.gap), strand_at(before, last.gap + 1))
+  winding(before, upper, lower) + match last.top {
+    :left => Int(left == upper and right == lower)
+    :right => -Int(right == upper and left == lower)
+  }
+}
+
 // The crossings of several cycles, one after another.
 pub spec fn repeated(cycle: [Crossing], cycles: Int) -> [Crossing] {
   if cycles <= 0 { [] } else { repeated(cycle, cycles - 1) + cycle }

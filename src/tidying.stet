@@ -1,7 +1,7 @@
 // What may be done to a list of crossings without changing the braid. Only claims use this.
 part proofs/tidying
 
-import ./crossings { Crossing }
+import ./crossings { Crossing, max_strands, strand_at, winding }
 
 // The upper strand of `first` goes straight back over the lower one in `second`.
 pub spec fn undoes(second: Crossing, first: Crossing) -> Bool {
@@ -49,4 +49,12 @@ spec data Tidying { spots: List<Int> }
 pub spec fn tidies_to(before: [Crossing], after: [Crossing]) -> Bool {
   opaque
   any tidying: Tidying { tidied(before, tidying.spots) == after }
+}
+
+// No ribbon ends up anywhere else, and no twist is lost, added or flipped.
+pub spec fn is_unharmed(before: [Crossing], after: [Crossing]) -> Bool {
+  every a in 0..max_strands {
+    strand_at(after, a) == strand_at(before, a)
+      and every b in 0..max_strands { winding(after, a, b) == winding(before, a, b) }
+  }
 }

@@ -112,3 +112,45 @@ pub proof fn strikes_out(crossings: [Crossing], at: Int, next: Crossing) {
   one_more_step(crossings + [next], above + [next] + between, at)
   prove tidied_at(above + [next] + between, at) == crossings.without(at)
 }
+
+proof fn stays_unharmed(before: [Crossing], after: [Crossing], below: [Crossing]) {
+  require is_unharmed(before, after)
+  claim is_unharmed(before + below, after + below)
+
+  if below.size > 0 { stays_unharmed(before, after, below[..below.size - 1]) }
+}
+
+proof fn step_does_no_harm(crossings: [Crossing], at: Int) {
+  claim is_unharmed(crossings, tidied_at(crossings, at))
+
+  if 0 <= at < crossings.size - 1 {
+    (above, first, second, below) =
+      (crossings[..at], crossings[at], crossings[at + 1], crossings[at + 2..])
+    prove crossings == above + [first] + [second] + below
+    if first.is_apart_from(second) {
+      stays_unharmed(above + [first] + [second], above + [second] + [first], below)
+    } else if undoes(second, first) {
+      stays_unharmed(above + [first] + [second], above, below)
+    }
+  }
+}
+
+proof fn steps_do_no_harm(crossings: [Crossing], spots: [Int]) {
+  claim is_unharmed(crossings, tidied(crossings, spots))
+
+  if spots.last() is some(at) {
+    steps_do_no_harm(crossings, spots[..spots.size - 1])
+    step_does_no_harm(tidied(crossings, spots[..spots.size - 1]), at)
+  }
+}
+
+pub proof fn does_no_harm(before: [Crossing], after: [Crossing]) {
+  require tidies_to(before, after)
+  claim is_unharmed(before, after)
+
+  prove every tidying: Tidying {
+    if tidied(before, tidying.spots) == after { is_unharmed(before, after) }
+  } by {
+    steps_do_no_harm(before, tidying.spots)
+  }
+}
