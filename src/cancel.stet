@@ -1,6 +1,19 @@
 // Takes out the crossings that immediately undo each other.
-import ./crossings { Crossing }
+part proofs/cancel
+
+import ./crossings { Crossing, repeated }
 import ./tidying { has_no_undoing, is_unharmed, tidies_to, would_undo }
+
+// Finds the crossing that `next` would undo.
+fn find_undone(crossings: [Crossing], next: Crossing) -> Int? {
+  claim match result {
+    some(at) => would_undo(crossings, at, next)
+    none => every at in 0..crossings.size { not would_undo(crossings, at, next) }
+  }
+
+  at = try crossings.find_last_where(earlier => not earlier.is_apart_from(next))
+  if crossings[at].gap == next.gap and crossings[at].top != next.top { at } else { none }
+}
 
 // Adds a crossing, or removes the one that it undoes. Returns true if it canceled.
 fn add_or_cancel(edit kept: List<Crossing>, next: Crossing) -> Bool {
@@ -13,9 +26,7 @@ fn add_or_cancel(edit kept: List<Crossing>, next: Crossing) -> Bool {
       and every at in 0..old kept.size { not would_undo(old kept, at, next) }
   }
 
-  if kept.find_last_where(earlier => not earlier.is_apart_from(next)) is some(at)
-      and kept[at].gap == next.gap
-      and kept[at].top != next.top {
+  if find_undone(kept, next) is some(at) {
     _ = kept.remove(at)
     return true
   }
@@ -57,18 +68,66 @@ pub fn cancel(crossings: [Crossing]) -> List<Crossing> {
 // `lead_in` once, `body` once for each cycle, and `lead_in` undone.
 pub data Steady { lead_in: List<Crossing>, body: List<Crossing> }
 
-pub fn steady_cycle(cycle: [Crossing]) -> Steady {
-  once = cancel(cycle)
-  var twice = copy once, lead_in = List<Crossing>(), rest = List<Crossing>()
-  for crossing in once {
-    if add_or_cancel(edit twice, crossing) { lead_in.push(crossing) } else { rest.push(crossing) }
-  }
-
-  Steady { lead_in, body: cancel(rest + lead_in) }
+// The crossings that take these out again.
+spec fn lead_out(crossings: [Crossing]) -> [Crossing] {
+  last = crossings.last() else return []
+  [Crossing { ..last, top: last.top.opposite() }] + lead_out(crossings[..crossings.size - 1])
 }
 
-// Nothing after the removed crossing touches its strands, so it wasn't keeping another pair apart.
-proof fn canceling_exposes_nothing(kept: [Crossing], at: Int, next: Crossing) {
-  require has_no_undoing(kept), would_undo(kept, at, next)
-  claim has_no_undoing(kept.without(at))
+spec fn between_ends(lead_in: [Crossing], middle: [Crossing]) -> [Crossing] {
+  lead_in + middle + lead_out(lead_in)
+}
+
+// A plait of any length tidies to that form, and then nothing is left to cancel.
+pub spec fn Steady.describes(self, cycle: [Crossing]) -> Bool {
+  every cycles: Int {
+    if cycles >= 1 {
+      plait = between_ends(@lead_in, repeated(@body, cycles))
+      tidies_to(repeated(cycle, cycles), plait) and has_no_undoing(plait)
+    }
+  }
+}
+
+// Peels off each crossing that could come first, along with the one that it would undo at the end
+// of the cycle before.
+pub fn steady_cycle(cycle: [Crossing]) -> Steady {
+  claim result.describes(cycle)
+
+  var once = cancel(cycle), lead_in = List<Crossing>(), body = List<Crossing>(), next = 0
+  spec tidy = once
+  proof tidying.tidies_to_itself(tidy)
+  while next < once.size {
+    invariant 0 <= next <= once.size
+    invariant tidies_to(tidy, between_ends(lead_in, body + once[next..]))
+    invariant has_no_undoing(body + once[next..] + body)
+
+    crossing = once[next]
+    next += 1
+    is_first = body.find_last_where(earlier => not earlier.is_apart_from(crossing)) is none
+    if is_first and find_undone(once[next..], crossing) is some(at) {
+      proof peeling_tidies(tidy, lead_in, body, crossing, once[next..], at)
+      proof peeling_exposes_nothing(body, crossing, once[next..], at)
+      spec rest = once[next..].without(at)
+      _ = once.remove(next + at)
+      prove once[next..] == rest
+      lead_in.push(crossing)
+    } else {
+      proof keeping_exposes_nothing(body, crossing, once[next..])
+      body.push(crossing)
+    }
+  }
+
+  proof tidying.stays_tidy(tidy, between_ends(lead_in, body))
+  proof tidying.goes_on(cycle, tidy, between_ends(lead_in, body))
+  prove every cycles: Int {
+    if cycles >= 1 {
+      plait = between_ends(lead_in, repeated(body, cycles))
+      tidies_to(repeated(cycle, cycles), plait) and has_no_undoing(plait)
+    }
+  } by {
+    ends_cancel(cycle, lead_in, body, cycles)
+    bodies_dont_cancel(lead_in, body, lead_out(lead_in), cycles)
+  }
+
+  Steady { lead_in, body }
 }

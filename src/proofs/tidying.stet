@@ -154,3 +154,37 @@ pub proof fn does_no_harm(before: [Crossing], after: [Crossing]) {
     steps_do_no_harm(before, tidying.spots)
   }
 }
+
+proof fn step_exposes_nothing(crossings: [Crossing], at: Int) {
+  require has_no_undoing(crossings)
+  claim has_no_undoing(tidied_at(crossings, at))
+  claim tidied_at(crossings, at).size == crossings.size
+
+  if 0 <= at < crossings.size - 1 {
+    prove not would_undo(crossings[..at + 1], at, crossings[at + 1])
+  }
+}
+
+proof fn steps_expose_nothing(crossings: [Crossing], spots: [Int]) {
+  require has_no_undoing(crossings)
+  claim has_no_undoing(tidied(crossings, spots)) and tidied(crossings, spots).size == crossings.size
+
+  if spots.last() is some(at) {
+    steps_expose_nothing(crossings, spots[..spots.size - 1])
+    step_exposes_nothing(tidied(crossings, spots[..spots.size - 1]), at)
+  }
+}
+
+// Once nothing is left to cancel, no sliding brings a pair together.
+pub proof fn stays_tidy(before: [Crossing], after: [Crossing]) {
+  require has_no_undoing(before), tidies_to(before, after)
+  claim has_no_undoing(after) and after.size == before.size
+
+  prove every tidying: Tidying {
+    if tidied(before, tidying.spots) == after {
+      has_no_undoing(after) and after.size == before.size
+    }
+  } by {
+    steps_expose_nothing(before, tidying.spots)
+  }
+}
