@@ -1,5 +1,6 @@
 // Packs independent crossings side by side, into the rows of a picture.
 import ./crossings { Crossing, max_strands, strand_at }
+import ./tidying { tidies_to }
 
 pub type Row = List<Crossing>
 
@@ -24,9 +25,9 @@ spec fn is_same_weave(a: [Crossing], b: [Crossing]) -> Bool {
   }
 }
 
-spec fn top_to_bottom(rows: [Row]) -> [Crossing] { rows.flat_map(row => row) }
+pub spec fn top_to_bottom(rows: [Row]) -> [Crossing] { rows.flat_map(row => row) }
 
-spec fn is_side_by_side(row: [Crossing]) -> Bool {
+pub spec fn is_side_by_side(row: [Crossing]) -> Bool {
   every second in 0..row.size {
     every first in 0..second { row[first].is_apart_from(row[second]) }
   }
@@ -35,8 +36,10 @@ spec fn is_side_by_side(row: [Crossing]) -> Bool {
 // Each crossing goes in the highest row where both of its places are free.
 pub fn pack(crossings: [Crossing]) -> List<Row> {
   claim is_same_weave(top_to_bottom(result), crossings)
+  claim tidies_to(crossings, top_to_bottom(result))
   claim every row in result { is_side_by_side(row) }
 
+  proof tidying.tidies_to_itself([])
   var rows = List<Row>(), first_free_row = List.filled(max_strands, 0)
   for index, crossing in crossings {
     invariant every free in first_free_row { 0 <= free <= rows.size }
@@ -47,9 +50,13 @@ pub fn pack(crossings: [Crossing]) -> List<Row> {
     }
 
     invariant is_same_weave(top_to_bottom(rows), crossings[..index])
+    invariant tidies_to(crossings[..index], top_to_bottom(rows))
 
+    spec before = top_to_bottom(rows)
+    proof tidying.tidies_within([], crossings[..index], before, [crossing])
     at = max(first_free_row[crossing.gap], first_free_row[crossing.gap + 1])
     place_in_row(edit rows, at, crossing)
+    proof tidying.goes_on(crossings[..index + 1], before + [crossing], top_to_bottom(rows))
     first_free_row[crossing.gap] = at + 1
     first_free_row[crossing.gap + 1] = at + 1
   }
@@ -64,14 +71,18 @@ fn place_in_row(edit rows: List<Row>, at: Int, crossing: Crossing) {
   }
 
   claim is_same_weave(top_to_bottom(rows), top_to_bottom(old rows) + [crossing])
+  claim tidies_to(top_to_bottom(old rows) + [crossing], top_to_bottom(rows))
 
   if at == rows.size {
     rows.push([crossing])
+    proof tidying.tidies_to_itself(top_to_bottom(rows))
   } else {
     spec above = top_to_bottom(rows[..at + 1])
     spec below = top_to_bottom(rows[at + 1..])
     prove top_to_bottom(rows) == above + below
     proof slides_up(above, below, crossing)
+    proof tidying.slides(crossing, below)
+    proof tidying.tidies_within(above, below + [crossing], [crossing] + below, [])
     rows[at].push(crossing)
     prove top_to_bottom(rows) == above + [crossing] + below
   }

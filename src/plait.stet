@@ -1,10 +1,11 @@
 // All that's worked out from a pattern.
 import ./cancel { Steady }
-import ./crossings { Crossing }
+import ./crossings { Crossing, repeated }
 import ./loose { Weave }
-import ./pack { Row }
+import ./pack { Row, top_to_bottom }
 import ./pattern { Pattern }
-import ./repeat
+import ./repeat { is_back }
+import ./tidying { has_no_undoing, tidies_to }
 
 pub type Cycles = Int where it >= 1, "has to be at least 1"
 
@@ -14,13 +15,36 @@ pub data Plait { color_repeat: Int, steady: Steady, weave: Weave, cycles: Int, r
 // A shorter plait doesn't give a feel for its pattern.
 const min_rows = 18
 
+// The rows hold the braid that the hands make in this many cycles, with nothing left to cancel.
+spec fn shows(rows: [Row], cycle: [Crossing], cycles: Int) -> Bool {
+  tidies_to(repeated(cycle, cycles), top_to_bottom(rows))
+    and has_no_undoing(top_to_bottom(rows))
+    and every row in rows { pack.is_side_by_side(row) }
+}
+
 fn rows_of(cycle: [Crossing], cycles: Int) -> List<Row> {
+  claim shows(result, cycle, cycles)
+
   once = cancel.cancel(cycle)
-  if once.is_empty() { return [] }
+  proof tidying.tidies_each_cycle(cycle, once, cycles)
+  if once.is_empty() {
+    prove repeated(once, cycles) == []
+    return []
+  }
 
   var crossings = List<Crossing>()
-  for _ in 0..cycles { crossings.extend(once) }
-  pack.pack(cancel.cancel(crossings))
+  for done in 0..cycles {
+    invariant crossings == repeated(once, done)
+
+    crossings.extend(once)
+  }
+
+  kept = cancel.cancel(crossings)
+  rows = pack.pack(kept)
+  proof tidying.goes_on(repeated(cycle, cycles), crossings, kept)
+  proof tidying.goes_on(repeated(cycle, cycles), kept, top_to_bottom(rows))
+  proof tidying.stays_tidy(kept, top_to_bottom(rows))
+  rows
 }
 
 // A whole number of color repeats, so that the ribbons end in the order that they start in.
@@ -32,10 +56,29 @@ fn cycles_to_draw(steady: Steady, color_repeat: Int) -> Int {
   cycles
 }
 
+// Ribbons look alike if they have the same number.
+fn color_numbers(pattern: Pattern) -> List<Int> {
+  claim result.size == pattern.ribbons.size
+  claim every a in 0..result.size {
+    every b in 0..result.size {
+      (result[a] == result[b]) == (pattern.ribbons[a].color == pattern.ribbons[b].color)
+    }
+  }
+
+  pattern.ribbons.map(ribbon => Int(ribbon.color.rgba))
+}
+
 pub fn Plait.of(pattern: Pattern, wanted_cycles: Cycles? = none) -> Plait {
+  claim shows(result.rows, pattern.cycle(), result.cycles)
+  claim result.steady.describes(pattern.cycle())
+  claim result.color_repeat >= 1 and every cycles in 1..=result.color_repeat {
+    is_back(color_numbers(pattern), pattern.cycle(), cycles) == (cycles == result.color_repeat)
+  }
+
+  claim if wanted_cycles is some(wanted) { result.cycles == wanted }
+
   cycle = pattern.cycle()
-  color_repeat =
-    repeat.smallest_repeat(pattern.ribbons.map(ribbon => Int(ribbon.color.rgba)), cycle)
+  color_repeat = repeat.smallest_repeat(color_numbers(pattern), cycle)
   steady = cancel.steady_cycle(cycle)
   cycles = wanted_cycles else cycles_to_draw(steady, color_repeat)
   Plait {

@@ -2,7 +2,7 @@
 import ./crossings { Crossing, common_period, reorder, repeated, strand_at }
 
 // After this many cycles, each place has the color that it started with.
-spec fn is_back(colors: [Int], cycle: [Crossing], cycles: Int) -> Bool {
+pub spec fn is_back(colors: [Int], cycle: [Crossing], cycles: Int) -> Bool {
   every place in 0..colors.size {
     colors.get(strand_at(repeated(cycle, cycles), place)) == colors[place]
   }

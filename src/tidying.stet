@@ -1,7 +1,7 @@
 // What may be done to a list of crossings without changing the braid. Only claims use this.
 part proofs/tidying
 
-import ./crossings { Crossing, max_strands, strand_at, winding }
+import ./crossings { Crossing, max_strands, repeated, strand_at, winding }
 
 // The upper strand of `first` goes straight back over the lower one in `second`.
 pub spec fn undoes(second: Crossing, first: Crossing) -> Bool {

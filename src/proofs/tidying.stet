@@ -80,6 +80,19 @@ pub proof fn tidies_within(
   goes_on_within(above + before + below, above, before, after, below)
 }
 
+pub proof fn tidies_each_cycle(before: [Crossing], after: [Crossing], cycles: Int) {
+  require tidies_to(before, after)
+  claim tidies_to(repeated(before, cycles), repeated(after, cycles))
+
+  if cycles <= 0 {
+    tidies_to_itself([])
+  } else {
+    tidies_each_cycle(before, after, cycles - 1)
+    tidies_within([], repeated(before, cycles - 1), repeated(after, cycles - 1), before)
+    goes_on_within(repeated(before, cycles), repeated(after, cycles - 1), before, after, [])
+  }
+}
+
 // A crossing slides either way past others that don't touch it.
 pub proof fn slides(crossing: Crossing, others: [Crossing]) {
   require every other in others { other.is_apart_from(crossing) }
