@@ -2,8 +2,12 @@
 //
 // Strands hold each other when "lies over" goes around in a circle among them, as when A lies over
 // B in one place and B over A in another. Where it doesn't, one layer can be lifted off the other.
+part proofs/loose
+
 import ./cancel { Steady }
-import ./crossings { StrandCount, reorder, starting_order }
+import ./crossings {
+  Crossing, StrandCount, common_period, reorder, repeated, starting_order, strand_at,
+}
 
 // In increasing order.
 pub type Strands = List<Int>
@@ -22,8 +26,26 @@ pub data Weave {
   main: Strands,
 }
 
+// `stretch` comes after the crossings `above`, and somewhere in it strand a goes over strand b.
+spec fn goes_over(above: [Crossing], stretch: [Crossing], a: Int, b: Int) -> Bool {
+  last = stretch.last() else return false
+  rest = stretch[..stretch.size - 1]
+  (left, right) = (strand_at(above + rest, last.gap), strand_at(above + rest, last.gap + 1))
+  goes_over(above, rest, a, b)
+    or if last.top is :left { a == left and b == right } else { a == right and b == left }
+}
+
+// Strand a goes over strand b in some cycle of a long plait, not counting its two ends.
+spec fn is_ever_over(steady: Steady, a: Int, b: Int) -> Bool {
+  opaque
+  any cycles: Int {
+    cycles >= 0 and goes_over(steady.lead_in + repeated(steady.body, cycles), steady.body, a, b)
+  }
+}
+
 // `pairs[a][b]` says whether strand a is related to strand b.
 type Relation { pairs: List<List<Bool>> }
+  claim every row in @pairs { row.size == @pairs.size }
 
 fn Relation.of(strands: StrandCount, is_related: fn(Int, Int) -> Bool) -> Relation {
   Relation { pairs: List.filled_by(strands, a => List.filled_by(strands, b => is_related(a, b))) }
@@ -61,18 +83,64 @@ fn Relation.circles(self) -> List<Strands> {
 // Which strands ever lie directly over which. Each cycle finds them in other places, so this
 // follows them until they're all back, whatever their colors.
 fn lies_over(strands: StrandCount, steady: Steady) -> Relation {
+  require steady.body.all(crossing => crossing.gap + 1 < strands)
+  claim result.pairs.size == strands
+  claim every a in 0..strands {
+    every b in 0..strands { result.has(a, b) == is_ever_over(steady, a, b) }
+  }
+
+  claim terminates
+
   var first = starting_order(strands)
   reorder(edit first, steady.lead_in)
 
+  proof crossings.all_come_home(steady.body)
   var order = copy first, relation = Relation.of(strands, (_, _) => false)
+  spec var cycles = 0
   loop {
-    for crossing in steady.body {
+    decreases common_period - cycles
+    invariant 0 <= cycles < common_period
+      and relation.pairs.size == strands
+      and order.size == strands
+    invariant is_row_after(order, steady.lead_in + repeated(steady.body, cycles))
+    invariant every a in 0..strands {
+      every b in 0..strands { relation.has(a, b) == is_over_within(steady, cycles, a, b) }
+    }
+
+    spec above = steady.lead_in + repeated(steady.body, cycles)
+    for at, crossing in steady.body {
+      invariant relation.pairs.size == strands and order.size == strands
+      invariant is_row_after(order, above + steady.body[..at])
+      invariant every a in 0..strands {
+        every b in 0..strands {
+          relation.has(a, b)
+            == (is_over_within(steady, cycles, a, b) or goes_over(above, steady.body[..at], a, b))
+        }
+      }
+
       top = crossing.top_place()
       relation.pairs[order[top]][order[crossing.moved(top)]] = true
       order.swap(crossing.gap, crossing.gap + 1)
     }
 
-    if order == first { return relation }
+    spec cycles += 1
+    prove every place in 0..strands {
+      order[place] == strand_at(steady.lead_in, strand_at(repeated(steady.body, cycles), place))
+    } by {
+      crossings.strand_after_both(steady.lead_in, repeated(steady.body, cycles), place)
+    }
+
+    if order == first {
+      prove every a in 0..strands {
+        every b in 0..strands {
+          is_ever_over(steady, a, b) == is_over_within(steady, cycles, a, b)
+        }
+      } by {
+        one_period_is_enough(strands, steady, cycles, a, b)
+      }
+
+      return relation
+    }
   }
 }
 
