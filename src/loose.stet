@@ -8,6 +8,7 @@ import ./cancel { Steady }
 import ./crossings {
   Crossing, StrandCount, common_period, reorder, repeated, starting_order, strand_at,
 }
+import ./relation { Relation }
 
 // In increasing order.
 pub type Strands = List<Int>
@@ -43,48 +44,11 @@ spec fn is_ever_over(steady: Steady, a: Int, b: Int) -> Bool {
   }
 }
 
-// `pairs[a][b]` says whether strand a is related to strand b.
-type Relation { pairs: List<List<Bool>> }
-  claim every row in @pairs { row.size == @pairs.size }
-
-fn Relation.of(strands: StrandCount, is_related: fn(Int, Int) -> Bool) -> Relation {
-  Relation { pairs: List.filled_by(strands, a => List.filled_by(strands, b => is_related(a, b))) }
-}
-
-fn Relation.has(self, a: Int, b: Int) -> Bool { @pairs[a][b] }
-
-// Relates each strand to itself, and to all that a chain of pairs leads to.
-fn Relation.chained(self) -> Relation {
-  var pairs = copy @pairs
-  for via in 0..pairs.size {
-    pairs[via][via] = true
-    for a in 0..pairs.size {
-      for b in 0..pairs.size {
-        if pairs[a][via] and pairs[via][b] { pairs[a][b] = true }
-      }
-    }
-  }
-
-  Relation { pairs }
-}
-
-// Sorts the strands into sets in which a chain leads from each to each.
-fn Relation.circles(self) -> List<Strands> {
-  reaches = @chained()
-  all = starting_order(@pairs.size)
-  var found = List<Strands>()
-  for a in all {
-    found.push_unique(all.filter(b => reaches.has(a, b) and reaches.has(b, a)))
-  }
-
-  found
-}
-
 // Which strands ever lie directly over which. Each cycle finds them in other places, so this
 // follows them until they're all back, whatever their colors.
 fn lies_over(strands: StrandCount, steady: Steady) -> Relation {
   require steady.body.all(crossing => crossing.gap + 1 < strands)
-  claim result.pairs.size == strands
+  claim result.strands() == strands
   claim every a in 0..strands {
     every b in 0..strands { result.has(a, b) == is_ever_over(steady, a, b) }
   }
@@ -95,31 +59,29 @@ fn lies_over(strands: StrandCount, steady: Steady) -> Relation {
   reorder(edit first, steady.lead_in)
 
   proof crossings.all_come_home(steady.body)
-  var order = copy first, relation = Relation.of(strands, (_, _) => false)
+  var order = copy first, over = Relation.of(strands, (_, _) => false)
   spec var cycles = 0
   loop {
     decreases common_period - cycles
-    invariant 0 <= cycles < common_period
-      and relation.pairs.size == strands
-      and order.size == strands
+    invariant 0 <= cycles < common_period and over.strands() == strands and order.size == strands
     invariant is_row_after(order, steady.lead_in + repeated(steady.body, cycles))
     invariant every a in 0..strands {
-      every b in 0..strands { relation.has(a, b) == is_over_within(steady, cycles, a, b) }
+      every b in 0..strands { over.has(a, b) == is_over_within(steady, cycles, a, b) }
     }
 
     spec above = steady.lead_in + repeated(steady.body, cycles)
     for at, crossing in steady.body {
-      invariant relation.pairs.size == strands and order.size == strands
+      invariant over.strands() == strands and order.size == strands
       invariant is_row_after(order, above + steady.body[..at])
       invariant every a in 0..strands {
         every b in 0..strands {
-          relation.has(a, b)
+          over.has(a, b)
             == (is_over_within(steady, cycles, a, b) or goes_over(above, steady.body[..at], a, b))
         }
       }
 
       top = crossing.top_place()
-      relation.pairs[order[top]][order[crossing.moved(top)]] = true
+      over.add(order[top], order[crossing.moved(top)])
       order.swap(crossing.gap, crossing.gap + 1)
     }
 
@@ -139,7 +101,7 @@ fn lies_over(strands: StrandCount, steady: Steady) -> Relation {
         one_period_is_enough(strands, steady, cycles, a, b)
       }
 
-      return relation
+      return over
     }
   }
 }
