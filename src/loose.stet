@@ -2,7 +2,7 @@
 //
 // Strands hold each other when "lies over" goes around in a circle among them, as when A lies over
 // B in one place and B over A in another. Where it doesn't, one layer can be lifted off the other.
-part proofs/loose
+part loose_rules, proofs/loose
 
 import ./cancel { Steady }
 import ./crossings {
@@ -27,32 +27,11 @@ pub data Weave {
   main: Strands,
 }
 
-// `stretch` comes after the crossings `above`, and somewhere in it strand a goes over strand b.
-spec fn goes_over(above: [Crossing], stretch: [Crossing], a: Int, b: Int) -> Bool {
-  last = stretch.last() else return false
-  rest = stretch[..stretch.size - 1]
-  (left, right) = (strand_at(above + rest, last.gap), strand_at(above + rest, last.gap + 1))
-  goes_over(above, rest, a, b)
-    or if last.top is :left { a == left and b == right } else { a == right and b == left }
-}
-
-// Strand a goes over strand b in some cycle of a long plait, not counting its two ends.
-spec fn is_ever_over(steady: Steady, a: Int, b: Int) -> Bool {
-  opaque
-  any cycles: Int {
-    cycles >= 0 and goes_over(steady.lead_in + repeated(steady.body, cycles), steady.body, a, b)
-  }
-}
-
 // Which strands ever lie directly over which. Each cycle finds them in other places, so this
 // follows them until they're all back, whatever their colors.
 fn lies_over(strands: StrandCount, steady: Steady) -> Relation {
   require steady.body.all(crossing => crossing.gap + 1 < strands)
-  claim result.strands() == strands
-  claim every a in 0..strands {
-    every b in 0..strands { result.has(a, b) == is_ever_over(steady, a, b) }
-  }
-
+  claim lists_overs(result, strands, steady)
   claim terminates
 
   var first = starting_order(strands)
@@ -106,31 +85,94 @@ fn lies_over(strands: StrandCount, steady: Steady) -> Relation {
   }
 }
 
+fn find_groups(over: Relation) -> List<Strands> {
+  claim lists_groups(result, over)
+
+  meets = Relation.of(over.strands(), (a, b) => over.has(a, b) or over.has(b, a))
+  prove every a in 0..over.strands() { meets.circle_of(a) == group_of(over, a) } by {
+    prove every set: Strands { meets.is_closed(set) == comes_away(over, set) }
+    prove every b in 0..over.strands() {
+      are_joined(over, a, b) == (meets.leads(a, b) and meets.leads(b, a))
+    }
+  }
+
+  meets.circles()
+}
+
 fn main_weave(circles: [Strands]) -> Strands {
+  proved require circles.all_distinct(circle => circle)
+  claim result.is_empty() or circles.has(result)
+  claim every circle in circles {
+    if circle.size > 0 {
+      (result == circle) == every other in circles { other == circle or other.size < circle.size }
+    }
+  }
+
   largest = circles.max_by(circle => circle.size) else panic("every strand is in a circle")
   if circles.count(circle => circle.size == largest.size) == 1 { largest } else { [] }
 }
 
-pub fn examine(strands: StrandCount, steady: Steady) -> Weave {
-  over = lies_over(strands, steady)
-  groups = Relation.of(strands, (a, b) => over.has(a, b) or over.has(b, a)).circles()
-  circles = over.circles()
-  main = main_weave(circles)
+fn find_depth(over: Relation, circle: Strands) -> Depth {
+  proved require every strand in circle { 0 <= strand < over.strands() }
+  claim result == depth_of(over, circle)
 
-  covers = over.chained()
-  var loose_layers = List<Layer>()
-  for circle in circles {
-    if circle == main or groups.has(circle) { continue }
+  others = starting_order(over.strands()).filter(other => not circle.has(other))
+  is_covered = others.any(other => circle.any(strand => over.has(other, strand)))
+  is_covering = others.any(other => circle.any(strand => over.has(strand, other)))
+  if not is_covered { :above } else if is_covering { :between } else { :beneath }
+}
 
-    others = starting_order(strands).filter(other => not circle.has(other))
-    is_covered = others.any(other => covers.has(other, circle[0]))
-    is_covering = others.any(other => covers.has(circle[0], other))
-    depth: Depth = if not is_covered { :above } else if is_covering { :between } else { :beneath }
-    loose_layers.push(Layer { strands: circle, depth })
+// Gives each of these circles its depth, and lists them from the top down.
+fn stack(over: Relation, circles: [Strands]) -> List<Layer> {
+  proved require circles.all_distinct(circle => circle)
+  proved require every circle in circles {
+    every strand in circle { 0 <= strand < over.strands() }
   }
 
-  loose_layers.sort_by(layer => Int(layer.depth))
-  Weave { groups, loose_layers, main }
+  claim result.all_distinct(layer => layer.strands)
+  claim every circle in circles {
+    any layer in result { layer.strands == circle }
+  }
+
+  claim every layer in result {
+    circles.has(layer.strands) and layer.depth == depth_of(over, layer.strands)
+  }
+
+  layers = circles.map(circle => Layer { strands: circle, depth: find_depth(over, circle) })
+  layers.sorted_by(layer => Int(layer.depth))
+}
+
+fn Weave.of(over: Relation) -> Weave {
+  claim result.follows_from(over)
+
+  groups = find_groups(over)
+  circles = over.circles()
+  main = main_weave(circles)
+  loose = circles.filter(circle => circle != main and not groups.has(circle))
+  prove every a in 0..over.strands() {
+    main.has(a) == is_in_main_weave(over, a)
+      and loose.has(over.circle_of(a)) == is_in_loose_layer(over, a)
+  } by {
+    main_is_largest(over, circles, main, a)
+    circle_as_group(over, groups, a)
+  }
+
+  Weave { groups, loose_layers: stack(over, loose), main }
+}
+
+pub fn examine(strands: StrandCount, steady: Steady) -> Weave {
+  claim result.describes(strands, steady)
+
+  // A plait that comes apart is never called woven, and one that holds is never called loose.
+  claim result.holds_together() == not can_be_split(strands, steady)
+  claim result.holds_together() == every strand in 0..strands { not result.is_loose(strand) }
+  claim terminates
+
+  over = lies_over(strands, steady)
+  weave = Weave.of(over)
+  proof holds_if_one_circle(weave, over)
+  proof splits_unless_one_circle(over, strands, steady)
+  weave
 }
 
 pub fn Weave.is_loose(self, strand: Int) -> Bool { not @main.has(strand) }

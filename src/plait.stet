@@ -71,6 +71,7 @@ fn color_numbers(pattern: Pattern) -> List<Int> {
 pub fn Plait.of(pattern: Pattern, wanted_cycles: Cycles? = none) -> Plait {
   claim shows(result.rows, pattern.cycle(), result.cycles)
   claim result.steady.describes(pattern.cycle())
+  claim result.weave.describes(pattern.strands(), result.steady)
   claim result.color_repeat >= 1 and every cycles in 1..=result.color_repeat {
     is_back(color_numbers(pattern), pattern.cycle(), cycles) == (cycles == result.color_repeat)
   }

@@ -89,3 +89,118 @@ proof fn one_period_is_enough(strands: Int, steady: Steady, period: Int, a: Int,
     seen_before(strands, steady, period, cycles, a, b)
   }
 }
+
+proof fn same_group(over: Relation, a: Int, b: Int) {
+  require 0 <= a < over.strands(), 0 <= b < over.strands()
+  claim group_of(over, a).has(b) == (group_of(over, a) == group_of(over, b))
+
+  prove are_joined(over, b, b)
+
+  if group_of(over, a).has(b) {
+    filter_same(
+      range_list(0, over.strands()),
+      c => are_joined(over, a, c),
+      c => are_joined(over, b, c),
+    )
+  }
+}
+
+proof fn circle_as_group(over: Relation, groups: [Strands], a: Int) {
+  require lists_groups(groups, over), 0 <= a < over.strands()
+  claim groups.has(over.circle_of(a)) == (over.circle_of(a) == group_of(over, a))
+
+  relation.same_circle(over, a, a)
+  prove every b in 0..over.strands() {
+    if group_of(over, b).has(a) { group_of(over, b) == group_of(over, a) }
+  } by {
+    same_group(over, b, a)
+  }
+}
+
+proof fn main_is_largest(over: Relation, circles: [Strands], main: [Int], a: Int) {
+  require 0 <= a < over.strands()
+  require every b in 0..over.strands() { circles.has(over.circle_of(b)) }
+  require every circle in circles {
+    any b in 0..over.strands() { circle == over.circle_of(b) }
+  }
+
+  require main.size == 0 or circles.has(main)
+  require every circle in circles {
+    if circle.size > 0 {
+      (main == circle) == every other in circles { other == circle or other.size < circle.size }
+    }
+  }
+
+  claim main.has(a) == (main == over.circle_of(a))
+  claim main.has(a) == is_in_main_weave(over, a)
+
+  relation.same_circle(over, a, a)
+  prove circles.has(over.circle_of(a)) and over.circle_of(a).size > 0
+  prove every b in 0..over.strands() {
+    if over.circle_of(b).has(a) { over.circle_of(b) == over.circle_of(a) }
+  } by {
+    relation.same_circle(over, b, a)
+  }
+}
+
+spec fn is_one_circle(over: Relation) -> Bool {
+  every a in 0..over.strands() {
+    every b in 0..over.strands() { over.leads(a, b) }
+  }
+}
+
+proof fn splits_unless_one_circle(over: Relation, strands: Int, steady: Steady) {
+  require lists_overs(over, strands, steady)
+  claim can_be_split(strands, steady) == not is_one_circle(over)
+}
+
+proof fn holds_if_one_circle(weave: Weave, over: Relation) {
+  require weave.follows_from(over), over.strands() > 0
+  claim weave.holds_together() == is_one_circle(over)
+  claim is_one_circle(over) == every a in 0..over.strands() { not weave.is_loose(a) }
+
+  all = range_list(0, over.strands())
+  if is_one_circle(over) {
+    prove every a in 0..over.strands() {
+      over.circle_of(a) == all and group_of(over, a) == all
+    } by {
+      filter_all(all, b => over.leads(a, b) and over.leads(b, a))
+      prove every b in 0..over.strands() { are_joined(over, a, b) } by {
+        prove over.leads(a, b) and over.leads(b, a)
+      }
+
+      filter_all(all, b => are_joined(over, a, b))
+    }
+
+    prove weave.groups.has(group_of(over, 0))
+    prove every group in weave.groups { group == all }
+    if weave.groups.size > 1 { prove weave.groups[0] != weave.groups[1] }
+    if weave.loose_layers.size > 0 { prove weave.loose_layers[0].strands == all }
+  }
+
+  if weave.holds_together() {
+    prove every a in 0..over.strands() {
+      group_of(over, a) == weave.groups[0] and weave.groups[0].has(a)
+    } by {
+      same_group(over, a, a)
+    }
+
+    prove every a in 0..over.strands() { is_in_main_weave(over, a) } by {
+      prove not is_in_loose_layer(over, a)
+      prove every b in 0..over.strands() {
+        if over.circle_of(a).has(b) { over.circle_of(a) == over.circle_of(b) }
+      } by {
+        relation.same_circle(over, a, b)
+      }
+    }
+  }
+
+  if every a in 0..over.strands() { is_in_main_weave(over, a) } {
+    prove every a in 0..over.strands() {
+      every b in 0..over.strands() { over.leads(a, b) }
+    } by {
+      prove is_in_main_weave(over, a) and is_in_main_weave(over, b)
+      relation.same_circle(over, a, b)
+    }
+  }
+}

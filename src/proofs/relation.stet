@@ -23,3 +23,18 @@ spec fn is_chained_through(pairs: [List<Bool>], done: Int) -> Bool {
     }
   }
 }
+
+pub proof fn same_circle(relation: Relation, a: Int, b: Int) {
+  require 0 <= a < relation.strands(), 0 <= b < relation.strands()
+  claim relation.circle_of(a).has(b) == (relation.circle_of(a) == relation.circle_of(b))
+
+  prove relation.leads(b, b)
+
+  if relation.circle_of(a).has(b) {
+    filter_same(
+      range_list(0, relation.strands()),
+      c => relation.leads(a, c) and relation.leads(c, a),
+      c => relation.leads(b, c) and relation.leads(c, b),
+    )
+  }
+}
