@@ -55,6 +55,19 @@ pub spec fn strand_at(crossings: [Crossing], place: Int) -> Int {
   }
 }
 
+pub spec data Meeting { other: Int, is_on_top: Bool }
+
+// Every strand that has been met by the one that ends at `place`, in order, and which lay on top.
+pub spec fn meetings(crossings: [Crossing], place: Int) -> [Meeting] {
+  last = crossings.last() else return []
+  before = crossings[..crossings.size - 1]
+  if place != last.gap and place != last.gap + 1 { return meetings(before, place) }
+
+  came_from = if place == last.gap { place + 1 } else { place - 1 }
+  meeting = Meeting { other: strand_at(before, place), is_on_top: came_from == last.top_place() }
+  meetings(before, came_from) + [meeting]
+}
+
 // How often one strand goes over another to the right, less how often it does so to the left. No
 // pulling on a real braid can change this while its ends are held.
 pub spec fn winding(crossings: [Crossing], upper: Int, lower: Int) -> Int {

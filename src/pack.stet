@@ -1,21 +1,8 @@
 // Packs independent crossings side by side, into the rows of a picture.
-import ./crossings { Crossing, max_strands, strand_at }
+import ./crossings { Crossing, max_strands, meetings, strand_at }
 import ./tidying { tidies_to }
 
 pub type Row = List<Crossing>
-
-spec data Meeting { other: Int, is_on_top: Bool }
-
-// Every strand that has been met by the one that ends at `place`, in order, and which lay on top.
-spec fn meetings(crossings: [Crossing], place: Int) -> [Meeting] {
-  last = crossings.last() else return []
-  before = crossings[..crossings.size - 1]
-  if place != last.gap and place != last.gap + 1 { return meetings(before, place) }
-
-  came_from = if place == last.gap { place + 1 } else { place - 1 }
-  meeting = Meeting { other: strand_at(before, place), is_on_top: came_from == last.top_place() }
-  meetings(before, came_from) + [meeting]
-}
 
 // Each strand ends in the same place, having gone over and under the same strands in the same
 // order.

@@ -51,6 +51,8 @@ fn parse_ribbons(names: Str, line: Int) -> Ribbons {
 }
 
 fn parse_step(phrase: Str, strands: StrandCount, line: Int) -> Step {
+  claim if succeeds { result.move.is_made_by(result.crossings) }
+
   {
     move = phrases.parse(phrase, strands)
     Step { move, crossings: move.expand(strands) }
@@ -65,6 +67,10 @@ fn parse_step(phrase: Str, strands: StrandCount, line: Int) -> Step {
 }
 
 pub fn parse(source: Str) -> Pattern {
+  claim if succeeds {
+    every step in result.steps { step.move.is_made_by(step.crossings) }
+  }
+
   var title: Text? = none, ribbons: Ribbons? = none, steps = List<Step>()
   for index, untrimmed in source.lines() {
     line = index + 1
