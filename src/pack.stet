@@ -96,3 +96,13 @@ proof fn slides_up(above: [Crossing], below: [Crossing], crossing: Crossing) {
     either_order(above + rest, crossing, last)
   }
 }
+
+pub proof fn rows_are_narrow(rows: [Row]) {
+  require every row in rows { is_side_by_side(row) }
+  claim top_to_bottom(rows).size <= rows.size * max_strands
+
+  if rows.last() is some(last) {
+    rows_are_narrow(rows[..rows.size - 1])
+    pigeonhole_in_range(last, crossing => crossing.gap, 0, max_strands)
+  }
+}

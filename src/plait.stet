@@ -1,6 +1,6 @@
 // All that's worked out from a pattern.
 import ./cancel { Steady }
-import ./crossings { Crossing, repeated }
+import ./crossings { Crossing, max_strands, repeated }
 import ./loose { Weave }
 import ./pack { Row, top_to_bottom }
 import ./pattern { Pattern }
@@ -32,16 +32,16 @@ fn rows_of(cycle: [Crossing], cycles: Int) -> List<Row> {
     return []
   }
 
-  var crossings = List<Crossing>()
+  var made = List<Crossing>()
   for done in 0..cycles {
-    invariant crossings == repeated(once, done)
+    invariant made == repeated(once, done)
 
-    crossings.extend(once)
+    made.extend(once)
   }
 
-  kept = cancel.cancel(crossings)
+  kept = cancel.cancel(made)
   rows = pack.pack(kept)
-  proof tidying.goes_on(repeated(cycle, cycles), crossings, kept)
+  proof tidying.goes_on(repeated(cycle, cycles), made, kept)
   proof tidying.goes_on(repeated(cycle, cycles), kept, top_to_bottom(rows))
   proof tidying.stays_tidy(kept, top_to_bottom(rows))
   rows
@@ -49,11 +49,27 @@ fn rows_of(cycle: [Crossing], cycles: Int) -> List<Row> {
 
 // A whole number of color repeats, so that the ribbons end in the order that they start in.
 fn cycles_to_draw(steady: Steady, color_repeat: Int) -> Int {
+  proved require color_repeat >= 1
+  proved require every cycles: Int { has_no_undoing(repeated(steady.body, cycles)) }
+  claim result >= 1 and result % color_repeat == 0
+  claim terminates
+
   if steady.body.is_empty() { return color_repeat }
 
   var cycles = color_repeat
-  while rows_of(steady.body, cycles).size < min_rows { cycles += color_repeat }
-  cycles
+  loop {
+    decreases max(min_rows * max_strands - cycles, 0)
+    invariant cycles >= 1 and cycles % color_repeat == 0
+
+    rows = rows_of(steady.body, cycles)
+    if rows.size >= min_rows { return cycles }
+
+    // None of the body's crossings cancel, and a row only has room for a few.
+    proof tidying.stays_tidy(repeated(steady.body, cycles), top_to_bottom(rows))
+    proof pack.rows_are_narrow(rows)
+    proof crossings.repeats_grow(steady.body, cycles)
+    cycles += color_repeat
+  }
 }
 
 // Ribbons look alike if they have the same number.
@@ -76,11 +92,18 @@ pub fn Plait.of(pattern: Pattern, wanted_cycles: Cycles? = none) -> Plait {
     is_back(color_numbers(pattern), pattern.cycle(), cycles) == (cycles == result.color_repeat)
   }
 
-  claim if wanted_cycles is some(wanted) { result.cycles == wanted }
+  claim if wanted_cycles is some(wanted) {
+    result.cycles == wanted
+  } else {
+    result.cycles >= 1 and result.cycles % result.color_repeat == 0
+  }
+
+  claim terminates
 
   cycle = pattern.cycle()
   color_repeat = repeat.smallest_repeat(color_numbers(pattern), cycle)
   steady = cancel.steady_cycle(cycle)
+  proof cancel.body_never_cancels(steady, cycle)
   cycles = wanted_cycles else cycles_to_draw(steady, color_repeat)
   Plait {
     color_repeat,

@@ -1,5 +1,5 @@
 import ./crossings { Side, StrandCount, reorder, starting_order }
-import ./helpers { fitted, stories, times, word }
+import ./helpers { fitted, stories, times, undone, word }
 import ./pattern
 
 // A pattern with one move for each crossing, whose ribbons are of two colors.
@@ -28,6 +28,39 @@ test "the plait that's drawn is the one that the hands make, in whole color repe
   var order = starting_order(strands)
   reorder(edit order, drawn)
   expect order.map(strand => is_dark[strand]) == is_dark[..strands]
+}
+
+// How many rows these crossings need, if each comes just below the last one that it touches.
+fn depth(made: [Crossing]) -> Int {
+  var rows = List<Int>()
+  for crossing in made {
+    var row = 1
+    for at, above in rows {
+      if (made[at].gap - crossing.gap).abs() <= 1 { row = max(row, above + 1) }
+    }
+
+    rows.push(row)
+  }
+
+  rows.max() else 0
+}
+
+test "the plait has the fewest color repeats that give 18 rows, not counting its ends" (
+  strands: StrandCount,
+  is_dark: [Bool; 12],
+  ends: List<(u8, Side)>,
+  first: (u8, Side),
+  picks: List<(u8, Side)>,
+) {
+  lead_in = fitted(strands, ends.first_items(12))
+  cycle = lead_in + fitted(strands, [first] + picks.first_items(12)) + undone(lead_in)
+  plait = Plait.of(pattern_of(strands, is_dark, cycle))
+  if plait.steady.body.is_empty() {
+    expect plait.cycles == 1
+  } else {
+    expect depth(times(plait.steady.body, plait.cycles)) >= 18
+    expect depth(times(plait.steady.body, plait.cycles - plait.color_repeat)) < 18
+  }
 }
 
 test "crossings cancel and pack from one cycle into the next" {

@@ -135,3 +135,32 @@ proof fn bodies_dont_cancel(above: [Crossing], body: [Crossing], below: [Crossin
     one_more_body(above + repeated(body, cycles - 2), body, below)
   }
 }
+
+proof fn stretch_has_no_undoing(above: [Crossing], stretch: [Crossing], below: [Crossing]) {
+  require has_no_undoing(above + stretch + below)
+  claim has_no_undoing(stretch)
+
+  whole = above + stretch + below
+  prove every second in 0..stretch.size {
+    every first in 0..second { not would_undo(stretch[..second], first, stretch[second]) }
+  } by {
+    prove not would_undo(
+      whole[..above.size + second],
+      above.size + first,
+      whole[above.size + second],
+    )
+  }
+}
+
+pub proof fn body_never_cancels(steady: Steady, cycle: [Crossing]) {
+  require steady.describes(cycle)
+  claim every cycles: Int { has_no_undoing(repeated(steady.body, cycles)) } by {
+    if cycles >= 1 {
+      stretch_has_no_undoing(
+        steady.lead_in,
+        repeated(steady.body, cycles),
+        lead_out(steady.lead_in),
+      )
+    }
+  }
+}

@@ -101,3 +101,8 @@ pub proof fn all_come_home(cycle: [Crossing]) {
     }
   }
 }
+
+pub proof fn repeats_grow(cycle: [Crossing], cycles: Int) {
+  require cycle.size > 0
+  claim repeated(cycle, cycles).size >= cycles
+}
