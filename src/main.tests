@@ -1,5 +1,10 @@
 // These tests run the real main on a simulated machine.
 import server/scenarios { CommandResult, read_file, run_command, write_file }
+import ./cancel
+import ./crossings { Crossing, Side, StrandCount, starting_order }
+import ./helpers { stories, times }
+import ./loose
+import ./viewer { Seen, look_at, palette }
 
 const three = "colors: red, gold, teal\nleft over 1\nright over 1\n"
 
@@ -184,6 +189,75 @@ test "the picture is printed or saved" with scenarios {
     expect run_command("three -o out.svg") == CommandResult { stderr: printed.stderr }
     expect read_file("out.svg") == printed.stdout
   })
+}
+
+// A move, as the place where it starts and the side and level of each pass.
+data Gesture { start: u8, first: (Side, Bool), passes: List<(Side, Bool)> }
+
+// Its line in a pattern, and its crossings. A hand that's at an edge turns around.
+fn Gesture.perform(self, strands: StrandCount) -> (Text, List<Crossing>) {
+  var place = Int(@start) % strands, made = List<Crossing>()
+  var line = "strand {place + 1}"
+  for (wanted, is_over) in [@first] + @passes.first_items(6) {
+    goes_right = place == 0 or (wanted is :right and place < strands - 1)
+    line.add(" to the {if goes_right { "right" } else { "left" }}")
+    line.add(" {if is_over { "over" } else { "under" }} 1")
+    made.push(Crossing {
+      gap: if goes_right { place } else { place - 1 },
+      top: if goes_right == is_over { :left } else { :right },
+    })
+
+    place += if goes_right { 1 } else { -1 }
+  }
+
+  (line, made)
+}
+
+// Saves a sheet, and expects each of its pictures to look as these moves would leave real ribbons.
+fn check_sheet(strands: StrandCount, gestures: [Gesture], cycles: Int) {
+  moves = gestures.map(gesture => gesture.perform(strands))
+  lines = moves.map(move => move.0)
+  write_file("p.braid", "colors: {palette[..strands].join(", ")}\n{lines.join("\n")}")
+  expect run_command("p.braid -o p.svg --cycles {cycles}").exit_code == 0
+  seen = look_at(read_file("p.svg") else panic("the sheet is saved"))
+  expect seen.size == 1 + moves.size
+
+  cycle = moves.flat_map(move => move.1)
+  weave = loose.examine(strands, cancel.steady_cycle(cycle))
+  var numbers = List.filled_by(strands, strand => strand + 1)
+  expect seen[0] == Seen {
+    numbers,
+    marked: starting_order(strands).filter(strand => weave.is_loose(strand)),
+    stories: stories(strands, cancel.cancel(times(cycle, cycles))),
+  }
+
+  for at, (_, made) in moves {
+    in_hand = Int(gestures[at].start) % strands
+    expect seen[at + 1] == Seen { numbers, marked: [in_hand], stories: stories(strands, made) }
+    for crossing in made { numbers.swap(crossing.gap, crossing.gap + 1) }
+  }
+}
+
+type FewCycles = Int where 1 <= it <= 4
+
+test "in the saved SVG, the ribbon on top is the one that's seen" (
+  strands: StrandCount,
+  first: Gesture,
+  others: List<Gesture>,
+  cycles: FewCycles,
+) with scenarios {
+  set_time_limit(120s)
+  with_tool(() => check_sheet(strands, [first] + others.first_items(4), cycles))
+}
+
+test "so it is when twelve strands cross side by side" with scenarios {
+  gestures = [0, 2, 4, 6, 8, 10, 1, 3, 5, 7, 9].map(start => Gesture {
+    start: u8(start),
+    first: (:right, start % 4 < 2),
+    passes: if start % 2 == 0 { [] } else { [(:left, start % 4 >= 2)] },
+  })
+
+  with_tool(() => check_sheet(12, gestures, 12))
 }
 
 test "--cycles sets the length of the plait, and leaves the report alone" with scenarios {
