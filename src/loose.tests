@@ -1,6 +1,7 @@
+import random
 import ./cancel
 import ./crossings { Crossing, Side }
-import ./helpers { fitted, stories, times, word }
+import ./helpers { fitted, stories, times, undone, word }
 
 fn weave(strands: StrandCount, letters: [Int]) -> Weave {
   examine(strands, cancel.steady_cycle(word(letters)))
@@ -30,13 +31,25 @@ test "crossings that the next cycle undoes hold nothing" {
   expect weave(3, [2, 2, 2, 1, -2, -2, -2]).groups == [[0, 2], [1]]
 }
 
+// How many cycles bring every strand back.
+fn period(strands: Int, cycle: [Crossing]) -> Int {
+  var order = List.filled_by(strands, place => place), cycles = 0
+  while cycles == 0 or not order.is_sorted() {
+    for crossing in cycle { order.swap(crossing.gap, crossing.gap + 1) }
+    cycles += 1
+  }
+
+  cycles
+}
+
 // Tries every way to split the strands in two, on a plait that's long enough to bring them all
 // back. What the strands do at its ends is left out, by keeping only the meetings that a second
 // stretch adds.
 fn check_every_split(strands: StrandCount, cycle: [Crossing]) {
   found = examine(strands, cancel.steady_cycle(cycle))
-  short = stories(strands, cancel.cancel(times(cycle, 60)))
-  long = stories(strands, cancel.cancel(times(cycle, 120)))
+  stretch = times(cycle, period(strands, cycle))
+  short = stories(strands, cancel.cancel(stretch))
+  long = stories(strands, cancel.cancel(stretch + stretch))
   all = List.filled_by(strands, strand => strand)
   goes_over = all.map(
     a => all.map(b => long[a].count(m => m == (b, true)) > short[a].count(m => m == (b, true)))
@@ -54,9 +67,13 @@ fn check_every_split(strands: StrandCount, cycle: [Crossing]) {
 
   expect all.any(strand => found.is_loose(strand)) == (lifts.size > 2)
   expect found.holds_together() == (lifts.size == 2)
-  for strand in all {
+  expect found.loose_layers.map(layer => Int(layer.depth)).is_sorted()
+
+  held_with = all.map(a => all.filter(b => lifts.all(set => set.has(a) == set.has(b))))
+  expect found.main
+    == all.filter(a => held_with.all(other => other.has(a) or other.size < held_with[a].size))
+  for strand, held in held_with {
     group = all.filter(other => comes_away.all(set => set.has(strand) == set.has(other)))
-    held = all.filter(other => lifts.all(set => set.has(strand) == set.has(other)))
     expect found.groups.filter(listed => listed.has(strand)) == [group]
     expect found.is_loose(strand) == (held != found.main)
 
@@ -87,7 +104,6 @@ test "every cycle of up to five crossings on four strands" {
   }
 }
 
-// On up to six strands, 60 cycles bring every strand back.
 type FewStrands = Int where 3 <= it <= 6
 
 test "any cycle" (strands: FewStrands, picks: List<(u8, Side)>) {
@@ -95,9 +111,8 @@ test "any cycle" (strands: FewStrands, picks: List<(u8, Side)>) {
 }
 
 // Random crossings nearly always hold, so this gives each strand a height, and weaves only equals.
-test "strands in layers" (strands: FewStrands, heights: [u8; 6], picks: List<(u8, Side)>) {
-  gaps = fitted(strands, picks.first_items(8))
-  var order = starting_order(strands), cycle = List<Crossing>()
+fn layered(heights: [u8], gaps: [Crossing]) -> List<Crossing> {
+  var order = starting_order(heights.size), cycle = List<Crossing>()
   for crossing in gaps + gaps.reversed() {
     (left, right) = (heights[order[crossing.gap]] % 3, heights[order[crossing.gap + 1]] % 3)
     top: Side = if left > right { :left } else if left < right { :right } else { crossing.top }
@@ -105,7 +120,33 @@ test "strands in layers" (strands: FewStrands, heights: [u8; 6], picks: List<(u8
     order.swap(crossing.gap, crossing.gap + 1)
   }
 
-  check_every_split(strands, cycle)
+  cycle
+}
+
+test "strands in layers" (strands: FewStrands, heights: [u8; 6], picks: List<(u8, Side)>) {
+  check_every_split(strands, layered(heights[..strands], fitted(strands, picks.first_items(8))))
+}
+
+// Generated lists are mostly too short to join this many strands, so these draw their own.
+test "seven to twelve strands, woven at random and in layers" {
+  set_time_limit(120s)
+  strands = each(7..=12)
+  var rng = random.new(strands)
+  for size in 0..12 * strands by 3 {
+    picks = List.filled_by(size, _ => (u8(rng.below(256)), Side.all[rng.below(2)]))
+    heights = List.filled_by(strands, _ => u8(rng.below(3)))
+    cycle = fitted(strands, picks)
+    check_every_split(strands, cycle.first_items(size / 3))
+    check_every_split(strands, layered(heights, cycle))
+  }
+}
+
+test "strands that take 60 cycles to come back, behind a lead-in" {
+  (rings_of_3_4_5, lead_in) = (word([1, 2, 4, -5, 6, 8, 9, 10, 11]), word([3, -7, 2, 8]))
+  check_every_split(
+    12,
+    lead_in + rings_of_3_4_5 + word(each([3, 3], [7, 7], [3, 3, -7, -7])) + undone(lead_in),
+  )
 }
 
 test "twelve strands, with one above, one between and one beneath a twist of nine" {
