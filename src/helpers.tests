@@ -1,5 +1,6 @@
 // Short ways to write crossings in tests.
 import ./crossings { Crossing, Side, StrandCount }
+import ./pattern { Pattern }
 
 // The usual notation for braids: 1 is the first strand over the second, and -1 is under it.
 pub fn word(letters: [Int]) -> List<Crossing> {
@@ -37,4 +38,14 @@ pub fn stories(strands: Int, crossings: [Crossing]) -> List<List<(Int, Bool)>> {
   }
 
   all
+}
+
+// A pattern with one move for each crossing, whose ribbons are of two colors.
+pub fn pattern_of(strands: StrandCount, is_dark: [Bool], cycle: [Crossing]) -> Pattern {
+  colors = is_dark[..strands].map(dark => if dark { "navy" } else { "gold" })
+  moves = cycle.map(crossing => {
+    "strand {crossing.gap + 1} to the right {if crossing.top is :left { "over" } else { "under" }} 1"
+  })
+
+  pattern.parse("colors: {colors.join(", ")}\n{moves.join("\n")}")
 }

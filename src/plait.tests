@@ -1,16 +1,5 @@
 import ./crossings { Side, StrandCount, reorder, starting_order }
-import ./helpers { fitted, stories, times, undone, word }
-import ./pattern
-
-// A pattern with one move for each crossing, whose ribbons are of two colors.
-fn pattern_of(strands: StrandCount, is_dark: [Bool], cycle: [Crossing]) -> Pattern {
-  colors = is_dark[..strands].map(dark => if dark { "navy" } else { "gold" })
-  moves = cycle.map(crossing => {
-    "strand {crossing.gap + 1} to the right {if crossing.top is :left { "over" } else { "under" }} 1"
-  })
-
-  pattern.parse("colors: {colors.join(", ")}\n{moves.join("\n")}")
-}
+import ./helpers { fitted, pattern_of, stories, times, undone, word }
 
 test "the plait that's drawn is the one that the hands make, in whole color repeats" (
   strands: StrandCount,

@@ -40,6 +40,8 @@ fn name_strands(pattern: Pattern, strands: Strands) -> Text {
 }
 
 pub fn warnings(pattern: Pattern, plait: Plait) -> List<Text> {
+  claim result.size == Int(plait.weave.groups.size > 1) + plait.weave.loose_layers.size
+
   var lines = List<Text>()
   if plait.weave.groups.size > 1 {
     groups = plait.weave.groups.map(group => name_strands(pattern, group))

@@ -45,3 +45,15 @@ test "only the loose strand is dashed" {
   expect not dashes.is_empty() and dashes.all(dash => dash.starts_with("<path d=\"M68 "))
   expect loose.contains("The loose strands are dashed")
 }
+
+test "the sheet has the whole report" {
+  wanted = pattern.parse(
+    "colors: red, gold, teal, navy, plum\nleft over 3\nleft over 1\nstrand 4 left over 3\nstrand 4 left over 1"
+  )
+  plait = Plait.of(wanted)
+  warnings = report.warnings(wanted, plait)
+  expect warnings.size == 2
+  expect texts(draw(wanted, plait))
+    .join(" ")
+    .contains((report.facts(wanted, plait) + warnings).join(" "))
+}
