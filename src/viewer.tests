@@ -73,15 +73,19 @@ fn numbers(text: Str) -> List<F64> {
   text.words().map(word => word.to_float() else panic("{word} isn't a number"))
 }
 
-// Points along an outline such as "M0 0C0 13 0 26 4 40".
+// Points along an outline such as "M0 0C0 13 0 26 4 40", which may have no kink.
 fn trace_outline(outline: Str, origin: Point) -> List<Point> {
   parts = outline.trim_prefix("M").split('C').map(numbers)
   [x, y] = parts[0] else panic("an outline starts at a point")
-  var points: List<Point> = [origin + Point { x, y }]
+  var points: List<Point> = [origin + Point { x, y }], heading: Point? = none
   for part in parts[1..] {
     [b, c, d] = part.chunks(2).map(pair => origin + Point { x: pair[0], y: pair[1] })
       else panic("a curve has three more points")
     a = points[points.size - 1]
+
+    // Coordinates are rounded to a tenth of a pixel.
+    if heading is some(arriving) { expect (b - a - arriving).length() < 0.3 }
+    heading = d - c
     for step in 1..=8 {
       (t, u) = (F64(step) / 8.0, 1.0 - F64(step) / 8.0)
       points.push(
