@@ -42,6 +42,8 @@ test "a mistake is reported with its line" {
   expect complaint("colors: red tan blue").starts_with("line 1: \"red tan blue\" isn't a color")
   expect complaint("colors: red, , blue").starts_with("line 1: \"\" isn't a color")
   expect complaint("colors: red, #0008, blue").starts_with("line 1: \"#0008\" is see-through")
+  expect complaint("colors: red, tan, #0000fffe")
+    .starts_with("line 1: \"#0000fffe\" is see-through")
   expect complaint(three + "left over")
     == "line 2: expected how many strands, from one up, but the line ends"
   expect complaint(three + "\nleft over 1 under 2")

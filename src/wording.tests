@@ -166,7 +166,10 @@ fn word_orders(number: Str, side: Str, noun: Str) -> List<(Text, Bool)> {
   ]
 }
 
-const nth: List<Text> = ["first", "second", "third", "fourth"]
+const nth: List<Text> = [
+  "first", "second", "third", "fourth", "fifth", "sixth", "seventh", "eighth", "ninth", "tenth",
+  "eleventh", "twelfth",
+]
 
 test "the strand that's picked up is the one that's meant, and never stands in for several" {
   (number, side, noun) = (each(1..=4), each(Side.all), each(Noun.all).name)
@@ -179,5 +182,20 @@ test "the strand that's picked up is the one that's meant, and never stands in f
 
   for (pickup, _) in word_orders(written, side.name, "{noun}s") {
     expect made(6, "Take {pickup} over one.") is none
+  }
+}
+
+test "a strand that's counted from a side heads away from it, on any number of strands" {
+  (strands, side) = (each(3..=12), each(Side.all))
+  for number in 1..=strands {
+    meant = if side is :left { number - 1 } else { strands - number }
+    (ahead, behind) = if side is :left { (meant + 1, meant - 1) } else { (meant - 1, meant + 1) }
+    for written in [Text(nth[number - 1]), Text(spelled[number]), "{number}"] {
+      pickup = "Take the {written} strand from the {side.name}"
+      expect made(strands, "{pickup} under one.")
+        == if number < strands { (meant, [(ahead, false)]) } else { none }
+      expect made(strands, "{pickup} to the {side.name} over one.")
+        == if number > 1 { (meant, [(behind, true)]) } else { none }
+    }
   }
 }
