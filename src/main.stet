@@ -25,11 +25,19 @@ table Trouble | exit_code: u8 {
 
 type Failure { trouble: Trouble, message: Text }
 
-fn read_pattern(file: cli.FileOrDash) -> pattern.Pattern {
-  contents = io.reader_or_stdin(file.path()).read_all() catch e {
-    fail Failure { trouble: :bad_input, message: "{e}" }
+// `file` is where the contents came from, even if that was redirected to standard input.
+data Input { contents: List<u8>, file: io.Stat? }
+
+fn read_input(name: cli.FileOrDash) -> Input {
+  if name.path() is some(path) {
+    return Input { contents: io.reader(path).read_all(), file: io.stat(path) }
   }
 
+  redirected = io.open_stdin() else return Input { contents: io.read_stdin(), file: none }
+  Input { contents: redirected.read_all(), file: redirected.stat() }
+}
+
+fn parse_pattern(contents: [u8]) -> pattern.Pattern {
   source = contents.utf8()
     else fail Failure { trouble: :bad_pattern, message: "the pattern isn't UTF-8 text" }
   pattern.parse(source) catch mistake {
@@ -37,20 +45,28 @@ fn read_pattern(file: cli.FileOrDash) -> pattern.Pattern {
   }
 }
 
-fn refuse_to_overwrite_pattern(options: Options) {
-  (some(input), some(out)) = (options.pattern.file(), options.out) else return
-  is_same = io.is_same_file(input.path(), out.path()) catch e {
+fn refuse_to_overwrite(input: Input, out: cli.File?) {
+  (some(read_from), some(named)) = (input.file, out) else return
+  existing = io.stat(named.path()) catch e {
     fail Failure { trouble: :lost_output, message: "{e}" }
   }
 
-  if is_same {
+  if existing is some(file) and file.is_same_file(read_from) {
     fail Failure { trouble: :bad_input, message: "--out would overwrite the pattern" }
   }
 }
 
 fn run(options: Options) {
-  wanted = read_pattern(options.pattern)
-  refuse_to_overwrite_pattern(options)
+  claim before io.save_or_print(_, _) {
+    parse_pattern returned _ and refuse_to_overwrite returned _
+  }
+
+  input = read_input(options.pattern) catch e {
+    fail Failure { trouble: :bad_input, message: "{e}" }
+  }
+
+  wanted = parse_pattern(input.contents)
+  refuse_to_overwrite(input, options.out)
   plait = Plait.of(wanted, options.cycles)
   svg = sheet.draw(wanted, plait)
   io.save_or_print(options.out?.path(), add => add(svg)) catch e {

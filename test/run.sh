@@ -26,7 +26,22 @@ expect_text out '</svg>'
 mv out printed.svg
 expect_exit 0 "$PROGRAM" three -o saved.svg
 cmp printed.svg saved.svg
-expect_exit 2 "$PROGRAM" three -o three
+
+# However the pattern is reached, it's never saved over.
+cp three original
+ln -s three linked
+ln three twin
+for out in three linked twin; do
+  expect_exit 2 "$PROGRAM" three -o "$out"
+  expect_exit 2 "$PROGRAM" - -o "$out" < three
+  expect_text err 'would overwrite the pattern'
+  cmp original "$out"
+done
+
+expect_exit 0 "$PROGRAM" - -o redirected.svg < three
+cmp printed.svg redirected.svg
+cat three | expect_exit 0 "$PROGRAM" - -o piped.svg
+cmp printed.svg piped.svg
 
 expect_exit 2 "$PROGRAM" missing
 expect_text err 'no such file or folder'
