@@ -1,5 +1,5 @@
 // These tests run the real main on a simulated machine.
-import server/scenarios { CommandResult, read_file, run_command, write_file }
+import server/scenarios { CommandResult, check_all_or_nothing, read_file, run_command, write_file }
 import ./cancel
 import ./crossings { Crossing, Side, StrandCount, starting_order }
 import ./helpers { stories, times }
@@ -282,6 +282,13 @@ test "neither the pattern nor an earlier picture is lost to a mistake" with scen
       == CommandResult { exit_code: 2, stderr: "braid: --out would overwrite the pattern\n" }
     expect run_command("- -o three", input: "nonsense").exit_code == 1
     expect read_file("three") == three
+  })
+}
+
+test "a kill, a power cut or a failing disk leaves the old picture or the new one" with scenarios {
+  with_tool(() => {
+    expect run_command("three -o out.svg --cycles 1").exit_code == 0
+    check_all_or_nothing("three -o out.svg --cycles 2")
   })
 }
 
