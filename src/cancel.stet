@@ -41,8 +41,8 @@ pub fn cancel(crossings: [Crossing]) -> List<Crossing> {
   claim is_unharmed(crossings, result) by { tidying.does_no_harm(crossings, result) }
 
   var kept = List<Crossing>()
-  proof tidying.tidies_to_itself([])
   for index, crossing in crossings {
+    // What's kept is always the same braid as what has been read.
     invariant tidies_to(crossings[..index], kept)
 
     spec before = kept
@@ -95,9 +95,7 @@ pub fn steady_cycle(cycle: [Crossing]) -> Steady {
 
   var once = cancel(cycle), lead_in = List<Crossing>(), body = List<Crossing>(), next = 0
   spec tidy = once
-  proof tidying.tidies_to_itself(tidy)
   while next < once.size {
-    invariant 0 <= next <= once.size
     invariant tidies_to(tidy, between_ends(lead_in, body + once[next..]))
     invariant has_no_undoing(body + once[next..] + body)
 

@@ -43,14 +43,14 @@ fn lies_over(strands: StrandCount, steady: Steady) -> Relation {
   loop {
     decreases common_period - cycles
     invariant 0 <= cycles < common_period and over.strands() == strands and order.size == strands
-    invariant is_row_after(order, steady.lead_in + repeated(steady.body, cycles))
+
+    // `over` has just the pairs that the cycles so far have made.
     invariant every a in 0..strands {
       every b in 0..strands { over.has(a, b) == is_over_within(steady, cycles, a, b) }
     }
 
     spec above = steady.lead_in + repeated(steady.body, cycles)
     for at, crossing in steady.body {
-      invariant over.strands() == strands and order.size == strands
       invariant is_row_after(order, above + steady.body[..at])
       invariant every a in 0..strands {
         every b in 0..strands {

@@ -107,16 +107,13 @@ pub fn Move.expand(self, strands: StrandCount) -> List<Crossing> {
     invariant every crossing in made { crossing.gap + 1 < strands }
 
     spec from = place
-    prove hand_after(@start, @legs[..index + 1]) == place + leg.toward.step * leg.count
     end = leg.end(place, strands)
     while place != end {
       decreases (end - place).abs()
       invariant if leg.toward is :left { end <= place <= from } else { from <= place <= end }
-      invariant is_holding(made, @start, place)
       invariant meetings(made, place)
         == told(@start, @legs[..index]) + passed(@start, from, leg, (place - from).abs())
       invariant made.size == meetings(made, place).size
-      invariant every crossing in made { crossing.gap + 1 < strands }
 
       made.push(pass_neighbor(place, leg.toward, leg.level))
       place += leg.toward.step

@@ -26,7 +26,6 @@ pub fn pack(crossings: [Crossing]) -> List<Row> {
   claim tidies_to(crossings, top_to_bottom(result))
   claim every row in result { is_side_by_side(row) }
 
-  proof tidying.tidies_to_itself([])
   var rows = List<Row>(), first_free_row = List.filled(max_strands, 0)
   for index, crossing in crossings {
     invariant every free in first_free_row { 0 <= free <= rows.size }
@@ -37,7 +36,6 @@ pub fn pack(crossings: [Crossing]) -> List<Row> {
     }
 
     invariant is_same_weave(top_to_bottom(rows), crossings[..index])
-    invariant tidies_to(crossings[..index], top_to_bottom(rows))
 
     spec before = top_to_bottom(rows)
     proof tidying.tidies_within([], crossings[..index], before, [crossing])
@@ -62,7 +60,6 @@ fn place_in_row(edit rows: List<Row>, at: Int, crossing: Crossing) {
 
   if at == rows.size {
     rows.push([crossing])
-    proof tidying.tidies_to_itself(top_to_bottom(rows))
   } else {
     spec above = top_to_bottom(rows[..at + 1])
     spec below = top_to_bottom(rows[at + 1..])

@@ -42,7 +42,6 @@ fn rows_of(cycle: [Crossing], cycles: Int) -> List<Row> {
   kept = cancel.cancel(made)
   rows = pack.pack(kept)
   proof tidying.goes_on(repeated(cycle, cycles), made, kept)
-  proof tidying.goes_on(repeated(cycle, cycles), kept, top_to_bottom(rows))
   proof tidying.stays_tidy(kept, top_to_bottom(rows))
   rows
 }
@@ -59,7 +58,6 @@ fn cycles_to_draw(steady: Steady, color_repeat: Int) -> Int {
   var cycles = color_repeat
   loop {
     decreases max(min_rows * max_strands - cycles, 0)
-    invariant cycles >= 1 and cycles % color_repeat == 0
 
     rows = rows_of(steady.body, cycles)
     if rows.size >= min_rows { return cycles }
@@ -103,7 +101,6 @@ pub fn Plait.of(pattern: Pattern, wanted_cycles: Cycles? = none) -> Plait {
   cycle = pattern.cycle()
   color_repeat = repeat.smallest_repeat(color_numbers(pattern), cycle)
   steady = cancel.steady_cycle(cycle)
-  proof cancel.body_never_cancels(steady, cycle)
   cycles = wanted_cycles else cycles_to_draw(steady, color_repeat)
   Plait {
     color_repeat,

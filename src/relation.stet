@@ -48,15 +48,7 @@ pub fn Relation.chained(self) -> Relation {
     pairs[via][via] = true
     spec before = pairs
     for a in 0..pairs.size {
-      invariant pairs.size == before.size and every row in pairs { row.size == pairs.size }
-      invariant every x in 0..pairs.size {
-        every y in 0..pairs.size {
-          pairs[x][y] == (before[x][y] or (x < a and before[x][via] and before[via][y]))
-        }
-      }
-
       for b in 0..pairs.size {
-        invariant pairs.size == before.size and every row in pairs { row.size == pairs.size }
         invariant every x in 0..pairs.size {
           every y in 0..pairs.size {
             pairs[x][y]
@@ -105,7 +97,6 @@ pub fn Relation.circles(self) -> List<List<Int>> {
   prove all == range_list(0, @strands())
   var found = List<List<Int>>()
   for index, a in all {
-    invariant every done in 0..index { found.has(@circle_of(done)) }
     invariant every circle in found {
       any done in 0..index { circle == @circle_of(done) }
     }

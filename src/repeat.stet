@@ -20,7 +20,8 @@ pub fn smallest_repeat(colors: [Int], cycle: [Crossing]) -> Int {
   var row = copy colors, cycles = 0
   loop {
     decreases common_period - cycles
-    invariant 0 <= cycles < common_period
+
+    // `row` has the colors as they lie after that many cycles.
     invariant every place in 0..colors.size {
       colors.get(strand_at(repeated(cycle, cycles), place)) == row[place]
     }

@@ -17,11 +17,6 @@ proof fn stays_inside(crossings: [Crossing], strands: Int) {
   claim every place in 0..strands { 0 <= strand_at(crossings, place) < strands }
 }
 
-proof fn stays_outside(crossings: [Crossing], place: Int) {
-  require place >= max_strands
-  claim strand_at(crossings, place) == place
-}
-
 proof fn one_place_each(crossings: [Crossing], a: Int, b: Int) {
   require a != b
   claim strand_at(crossings, a) != strand_at(crossings, b)
@@ -48,7 +43,6 @@ proof fn comes_home(cycle: [Crossing], place: Int) {
         strand_at(repeated(cycle, early), place) != strand_at(repeated(cycle, late), place)
       }
     } by {
-      prove not is_home(cycle, late - early, place)
       repeats_add_up(cycle, early, late - early)
       strand_after_both(repeated(cycle, early), repeated(cycle, late - early), place)
       one_place_each(repeated(cycle, early), place, strand_at(repeated(cycle, late - early), place))
@@ -88,14 +82,11 @@ pub proof fn all_come_home(cycle: [Crossing]) {
   claim every place: Int {
     if place >= 0 { strand_at(repeated(cycle, common_period), place) == place }
   } by {
-    if place >= max_strands {
-      stays_outside(repeated(cycle, common_period), place)
-    } else {
+    if place < max_strands {
       comes_home(cycle, place)
       prove every period in 1..=max_strands {
         if is_home(cycle, period, place) { is_home(cycle, common_period, place) }
       } by {
-        prove period * (common_period / period) == common_period by { cases period }
         comes_home_again(cycle, period, common_period / period, place)
       }
     }

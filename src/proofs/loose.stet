@@ -94,8 +94,6 @@ proof fn same_group(over: Relation, a: Int, b: Int) {
   require 0 <= a < over.strands(), 0 <= b < over.strands()
   claim group_of(over, a).has(b) == (group_of(over, a) == group_of(over, b))
 
-  prove are_joined(over, b, b)
-
   if group_of(over, a).has(b) {
     filter_same(
       range_list(0, over.strands()),
@@ -109,7 +107,6 @@ proof fn circle_as_group(over: Relation, groups: [Strands], a: Int) {
   require lists_groups(groups, over), 0 <= a < over.strands()
   claim groups.has(over.circle_of(a)) == (over.circle_of(a) == group_of(over, a))
 
-  relation.same_circle(over, a, a)
   prove every b in 0..over.strands() {
     if group_of(over, b).has(a) { group_of(over, b) == group_of(over, a) }
   } by {
@@ -136,11 +133,6 @@ proof fn main_is_largest(over: Relation, circles: [Strands], main: [Int], a: Int
 
   relation.same_circle(over, a, a)
   prove circles.has(over.circle_of(a)) and over.circle_of(a).size > 0
-  prove every b in 0..over.strands() {
-    if over.circle_of(b).has(a) { over.circle_of(b) == over.circle_of(a) }
-  } by {
-    relation.same_circle(over, b, a)
-  }
 }
 
 spec fn is_one_circle(over: Relation) -> Bool {
@@ -168,8 +160,6 @@ proof fn holds_if_one_circle(weave: Weave, over: Relation) {
       prove every b in 0..over.strands() { are_joined(over, a, b) } by {
         prove over.leads(a, b) and over.leads(b, a)
       }
-
-      filter_all(all, b => are_joined(over, a, b))
     }
 
     prove weave.groups.has(group_of(over, 0))
@@ -181,17 +171,10 @@ proof fn holds_if_one_circle(weave: Weave, over: Relation) {
   if weave.holds_together() {
     prove every a in 0..over.strands() {
       group_of(over, a) == weave.groups[0] and weave.groups[0].has(a)
-    } by {
-      same_group(over, a, a)
     }
 
     prove every a in 0..over.strands() { is_in_main_weave(over, a) } by {
       prove not is_in_loose_layer(over, a)
-      prove every b in 0..over.strands() {
-        if over.circle_of(a).has(b) { over.circle_of(a) == over.circle_of(b) }
-      } by {
-        relation.same_circle(over, a, b)
-      }
     }
   }
 
@@ -200,7 +183,6 @@ proof fn holds_if_one_circle(weave: Weave, over: Relation) {
       every b in 0..over.strands() { over.leads(a, b) }
     } by {
       prove is_in_main_weave(over, a) and is_in_main_weave(over, b)
-      relation.same_circle(over, a, b)
     }
   }
 }

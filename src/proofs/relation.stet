@@ -28,8 +28,6 @@ pub proof fn same_circle(relation: Relation, a: Int, b: Int) {
   require 0 <= a < relation.strands(), 0 <= b < relation.strands()
   claim relation.circle_of(a).has(b) == (relation.circle_of(a) == relation.circle_of(b))
 
-  prove relation.leads(b, b)
-
   if relation.circle_of(a).has(b) {
     filter_same(
       range_list(0, relation.strands()),

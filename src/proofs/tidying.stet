@@ -5,11 +5,7 @@ proof fn tidies_by(before: [Crossing], tidying: Tidying) {
   claim tidies_to(before, tidied(before, tidying.spots))
 }
 
-pub proof fn tidies_to_itself(crossings: [Crossing]) {
-  claim tidies_to(crossings, crossings)
-
-  tidies_by(crossings, Tidying { spots: [] })
-}
+pub proof fn tidies_to_itself(crossings: [Crossing]) { claim tidies_to(crossings, crossings) }
 
 proof fn one_more_step(start: [Crossing], now: [Crossing], at: Int) {
   require tidies_to(start, now)
@@ -35,10 +31,7 @@ proof fn steps_within(
   if spots.last() is some(at) {
     steps_within(start, above, stretch, below, spots[..spots.size - 1])
     now = tidied(stretch, spots[..spots.size - 1])
-    if 0 <= at < now.size - 1 {
-      one_more_step(start, above + now + below, above.size + at)
-      prove tidied_at(above + now + below, above.size + at) == above + tidied_at(now, at) + below
-    }
+    if 0 <= at < now.size - 1 { one_more_step(start, above + now + below, above.size + at) }
   }
 }
 
@@ -76,7 +69,6 @@ pub proof fn tidies_within(
   require tidies_to(before, after)
   claim tidies_to(above + before + below, above + after + below)
 
-  tidies_to_itself(above + before + below)
   goes_on_within(above + before + below, above, before, after, below)
 }
 
@@ -84,9 +76,7 @@ pub proof fn tidies_each_cycle(before: [Crossing], after: [Crossing], cycles: In
   require tidies_to(before, after)
   claim tidies_to(repeated(before, cycles), repeated(after, cycles))
 
-  if cycles <= 0 {
-    tidies_to_itself([])
-  } else {
+  if cycles > 0 {
     tidies_each_cycle(before, after, cycles - 1)
     tidies_within([], repeated(before, cycles - 1), repeated(after, cycles - 1), before)
     goes_on_within(repeated(before, cycles), repeated(after, cycles - 1), before, after, [])
@@ -105,12 +95,10 @@ pub proof fn slides(crossing: Crossing, others: [Crossing]) {
     slides(crossing, rest)
 
     one_more_step(others + [crossing], others + [crossing], rest.size)
-    prove tidied_at(others + [crossing], rest.size) == rest + [crossing] + [last]
     goes_on_within(others + [crossing], [], rest + [crossing], [crossing] + rest, [last])
 
     tidies_within([], [crossing] + rest, rest + [crossing], [last])
     one_more_step([crossing] + others, rest + [crossing] + [last], rest.size)
-    prove tidied_at(rest + [crossing] + [last], rest.size) == others + [crossing]
   }
 }
 
@@ -121,9 +109,7 @@ pub proof fn strikes_out(crossings: [Crossing], at: Int, next: Crossing) {
   (above, between) = (crossings[..at + 1], crossings[at + 1..])
   slides(next, between)
   tidies_within(above, between + [next], [next] + between, [])
-  prove above + (between + [next]) == crossings + [next]
   one_more_step(crossings + [next], above + [next] + between, at)
-  prove tidied_at(above + [next] + between, at) == crossings.without(at)
 }
 
 proof fn stays_unharmed(before: [Crossing], after: [Crossing], below: [Crossing]) {
@@ -139,7 +125,6 @@ proof fn step_does_no_harm(crossings: [Crossing], at: Int) {
   if 0 <= at < crossings.size - 1 {
     (above, first, second, below) =
       (crossings[..at], crossings[at], crossings[at + 1], crossings[at + 2..])
-    prove crossings == above + [first] + [second] + below
     if first.is_apart_from(second) {
       stays_unharmed(above + [first] + [second], above + [second] + [first], below)
     } else if undoes(second, first) {
@@ -168,24 +153,11 @@ pub proof fn does_no_harm(before: [Crossing], after: [Crossing]) {
   }
 }
 
-proof fn step_exposes_nothing(crossings: [Crossing], at: Int) {
-  require has_no_undoing(crossings)
-  claim has_no_undoing(tidied_at(crossings, at))
-  claim tidied_at(crossings, at).size == crossings.size
-
-  if 0 <= at < crossings.size - 1 {
-    prove not would_undo(crossings[..at + 1], at, crossings[at + 1])
-  }
-}
-
 proof fn steps_expose_nothing(crossings: [Crossing], spots: [Int]) {
   require has_no_undoing(crossings)
   claim has_no_undoing(tidied(crossings, spots)) and tidied(crossings, spots).size == crossings.size
 
-  if spots.last() is some(at) {
-    steps_expose_nothing(crossings, spots[..spots.size - 1])
-    step_exposes_nothing(tidied(crossings, spots[..spots.size - 1]), at)
-  }
+  if spots.last() is some(at) { steps_expose_nothing(crossings, spots[..spots.size - 1]) }
 }
 
 // Once nothing is left to cancel, no sliding brings a pair together.
