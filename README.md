@@ -63,17 +63,39 @@ in the pictures number them by where they started.
 
 ## What's proved, and what's tested
 
-Proved, for any crossings:
-- Packing leaves each strand going over and under the same strands, in the same order, and never puts
-  two crossings that share a strand in one row.
-- The color repeat that's found brings every color back to its place, and no fewer cycles do.
-- Canceling leaves no pair that immediately undoes itself, and changes no strand's final place. Each
-  of its steps either keeps a crossing or removes just such a pair.
+Proved, for three to twelve strands and any moves:
+- **Moves.** Once a move has been read, the strand that's picked up goes over and under exactly the
+  strands that it says, in order, and nothing else crosses. It's refused at that stage only if it
+  would run off the edge. Heading for a named strand passes that strand last, provided that the reader
+  has kept track of where the hand is. Reading the words is only tested.
+- **Canceling** only strikes out pairs that immediately undo each other, and leaves no such pair. No
+  strand ends up in another place, and no twist is lost, added or flipped.
+- **Packing** leaves each strand going over and under the same strands, in the same order, and never
+  puts two crossings that share a strand in one row.
+- **The color repeat** brings every color back to its place, and no fewer cycles do. Telling which
+  color a name stands for is only tested.
+- **Loose strands.** The search looks at just the crossings that are left in the middle of a plait of
+  any length. It finds that the plait holds together exactly when, by those crossings, no set of
+  strands can be lifted off the rest, and it finds each group, each loose layer with its depth, and
+  the main weave. This is about which strand goes over which, so it has the limit that's given above.
+- **The plait** that's handed to the drawing and the report is made of those answers: its rows are the
+  pattern's own cycles, canceled and packed. It has as many cycles as `--cycles` asks for, or else a
+  whole number of color repeats. Working it out always ends, including the searches for the repeat and
+  for loose strands.
+- **Saving** comes only after the pattern has been read without a mistake, and `--out` has passed its
+  check. That the check knows the pattern's file is only tested.
+
+The proofs are about runs that don't crash or run out of memory. Indexes and sums are checked as the
+program runs, and so is that every crossing lies between two of the plait's strands.
 
 Only tested:
-- Reading a pattern, and turning its moves into crossings, apart from a proof that each single pass
-  goes the right way and over or under as it's told. Moves in many wordings are compared with a model
-  of a hand on a row of strands.
-- Finding loose strands, which is compared with trying every way to split up to six strands in two.
-- That the search for the repeat ends, and that the stages above are joined up correctly.
-- The drawing, including that the ribbon on top is the one that's seen.
+- Reading a pattern. Moves in many wordings are compared with a model of a hand on a row of strands.
+- The drawing. The tests read the SVG that the command saves, follow each ribbon from tag to tag in the
+  plait and in every step, and compare the one that's seen at each crossing with what the hands did.
+  They use their own reader of SVG, and not a browser.
+- The report's words and numbers, and the order of its layers.
+- That each crossing is packed as high as it can go, and that the default length is the least that
+  gives 18 rows.
+- That a crash or a failing disk leaves the old picture or the new one.
+
+Loose strands are also compared with trying every way to split up to twelve strands in two.
