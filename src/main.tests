@@ -164,6 +164,26 @@ test "two moves on one line are refused" with scenarios {
   })
 }
 
+test "a second strand isn't taken for a direction" with scenarios {
+  move = each(
+    "Take the left strand and the right strand over one.",
+    "Take the leftmost over two, then take the strand to the right over one.",
+    "Take strand 1 over one, then bring the back strand under one.",
+  )
+
+  with_tool(() => {
+    expect refusal(5, move)
+      .starts_with("braid: line 2: a move takes one strand, but this seems to name a second")
+  })
+}
+
+test "a move with no count doesn't take one from the next move on its line" with scenarios {
+  with_tool(() => {
+    expect refusal(5, "Take the left strand over, then take strand 3 under one.")
+      == "braid: line 2: expected how many strands, from one up, but found \",\"\n"
+  })
+}
+
 test "a move that picks up several strands is refused" with scenarios {
   move = each("Take the two right strands over one.", "Take two strands from the left over two.")
   with_tool(() => {
