@@ -149,6 +149,47 @@ test "two moves that are each accepted never pass for one" (
   }
 }
 
+// Ways that a teacher might speak of a strand, whether or not the program knows them.
+fn mentions(noun: Str) -> List<Text> {
+  var all: List<Text> = ["{noun} 4", "the fourth", "the back {noun}", "the back", "the {noun}s"]
+  for side in Side.all {
+    all.extend([
+      "the {side.name}",
+      "{side.name} {noun}",
+      "the {side.name} {noun}",
+      "the {side.name}most {noun}",
+      "the {noun} to the {side.name}",
+      "the {noun}s to the {side.name}",
+      "the {noun} on the {side.name}",
+    ])
+  }
+
+  all
+}
+
+test "a second strand is refused, however far the first has got" {
+  pickup = each("left", "Take the right strand", "strand 3", "the third ribbon from the left")
+  so_far = each("", " over", " over 1", " under two strands", " over strand 2", " over 1 and under")
+  for joint in [", ", " and ", " then ", ", then take ", " and bring "] {
+    for other in Noun.all.flat_map(noun => mentions(noun.name)) {
+      expect made(8, "{pickup}{so_far}{joint}{other} over one") is none
+    }
+
+    // A comma alone may come before a direction, as in "strand 3, left over one".
+    for side in Side.all {
+      expect joint == ", " or made(8, "{pickup}{so_far}{joint}{side.name} over one") is none
+    }
+  }
+}
+
+test "a move may go on speaking of the strand in hand" {
+  joint = each(" ", ", ", " and ", ", then ", " and bring ", ", then take the strand ")
+  expect made(5, "Take the left strand{joint}over two strands{joint}back under one")
+    == (0, [(1, true), (2, true), (2, false)])
+  turn = each(" left", ", left", " to the left", ", and bring to the left,")
+  expect made(5, "Take the third strand{turn} over one") == (2, [(1, true)])
+}
+
 // Ways that a teacher might pick up the Nth strand from a side, and whether each has to be
 // accepted.
 fn word_orders(number: Str, side: Str, noun: Str) -> List<(Text, Bool)> {
