@@ -4,9 +4,6 @@
 - **Should "the second from the right strand" be refused?** We say yes, since it has "right" between
   the number and the word "strand", though its meaning is plain. So is any move that has a number, a
   side and then "strand" or "ribbon" before its first pass.
-- **Should "Take the left strand and the right strand over one" be refused?** We say no, since it has
-  no plural or number, and a bare side before the first pass is a direction. So it moves only the
-  leftmost strand, to the right, which may not be what was meant.
 
 ## Rules that must always hold
 1. The strand that I name is the one that moves, and it goes over and under exactly the strands that

@@ -10,6 +10,7 @@ pub type PhraseError =
   | several_strands(plural: Text)
   | side_before_noun(side: Text, noun: Text)
   | second_move
+  | second_strand
   | crosses_itself(number: Int)
   | heads_away(number: Int, written: Side)
 
@@ -25,6 +26,7 @@ pub fn PhraseError.message(self) -> Text {
       "a move takes one strand, so \"{plural}\" can't come before its first \"over\" or \"under\""
     :side_before_noun(side, noun) => "\"{side}\" can't come between the number and \"{noun}\": pick the strand as in \"second from the right\""
     :second_move => "each move needs its own line. To turn the same strand, write \"back\", \"to the left\" or \"to the right\""
+    :second_strand => "a move takes one strand, but this seems to name a second. Give each move its own line, or for a direction write just \"back\", \"to the left\" or \"to the right\""
     :crosses_itself(number) => "strand {number} is the one in hand, so it can't be crossed"
     :heads_away(number, written) => "strand {number} lies to the {written.opposite().name}, but the move says to go {written.name}"
   }
@@ -39,34 +41,42 @@ const ordinals: List<Text> = [
   "eleventh", "twelfth",
 ]
 
-// These only make a move read well, and are skipped wherever they stand.
-const fillers: List<Text> = ["take", "bring", "the", "and", "then"]
-
-// These are skipped too, but where they stand matters: "over strand 2" isn't "over 2", and "take
-// two strands" isn't "take strand two".
+// These aren't read as words, but can change what the next one means: "over strand 2" isn't
+// "over 2", and "strand 3 and the left" isn't "strand 3 left".
+const fillers: List<Text> = ["take", "bring", "the", "and", "then", ","]
 const nouns: List<Text> = ["strand", "ribbon"]
 const plurals: List<Text> = ["strands", "ribbons"]
 
-type Word { text: Text, follows_noun: Bool }
+// `lead` has the fillers and nouns that stand between this word and the one before.
+type Word { text: Text, lead: List<Text> }
 
 // The words of a move that haven't been read yet.
 type Words { left: Deque<Word> }
 
 fn split_words(phrase: Str) -> List<Text> {
-  plain = phrase.trim().trim_suffix(".").replace(",", " ").lower_ascii()
-  plain.words().map(word => Text(word)).filter(word => not fillers.has(word))
+  plain = phrase.trim().trim_suffix(".").replace(",", " , ").lower_ascii()
+  plain.words().map(word => Text(word))
 }
 
+fn is_noun(word: Text) -> Bool { nouns.has(word) or plurals.has(word) }
+
 fn Words.new(texts: [Text]) -> Words {
-  var left = Deque<Word>(), follows_noun = false
+  var left = Deque<Word>(), lead = List<Text>()
   for text in texts {
-    is_noun = nouns.has(text)
-    if not is_noun and not plurals.has(text) { left.push_back(Word { text, follows_noun }) }
-    follows_noun = is_noun
+    if fillers.has(text) or is_noun(text) {
+      lead.push(text)
+    } else {
+      left.push_back(Word { text, lead: replace(edit lead, []) })
+    }
   }
 
   Words { left }
 }
+
+// What stands before the next word, if there is one.
+fn Words.lead(self) -> List<Text> { @left.first()?.lead else [] }
+
+fn Words.is_at_noun(self) -> Bool { @lead().first() is some(word) and is_noun(word) }
 
 // Reads the next word if `meaning` makes something of it.
 fn Words.read<T: Plain>(edit self, meaning: fn(Str) -> T?) -> T? {
@@ -87,9 +97,22 @@ fn Words.side(edit self) -> Side {
   @read(Side.from_name) else fail @expected("\"left\" or \"right\"")
 }
 
+const how_many = "how many strands, from one up"
+
+// Reads "over" or "under". What's crossed has to come next, or in "left over, then take strand 3"
+// it would be taken from another move.
+fn Words.level(edit self) -> Level {
+  level = @read(Level.from_name) else fail @expected("\"over\" or \"under\"")
+  if @lead().first_where(word => word != "the" and not is_noun(word)) is some(stray) {
+    fail PhraseError.expected(how_many, stray)
+  }
+
+  level
+}
+
 // Reads the number in "strand 2" or "ribbon two".
 fn Words.named_strand(edit self) -> Int? {
-  if (try @left.first()).follows_noun { @read(cardinal) } else { none }
+  if @lead().any(word => nouns.has(word)) { @read(cardinal) } else { none }
 }
 
 fn position_in(names: [Text], word: Str) -> Int? { try names.find_where(name => name == word) + 1 }
@@ -145,18 +168,27 @@ fn read_strand(edit words: Words, strands: StrandCount) -> (Int, Side?) {
   (place_from(:left, number, strands), heading)
 }
 
-// Reads the direction that's written for the next pass, if there is one.
+// Reads the direction that's written for the next pass, if there is one. The same words can name
+// another strand, as in "and the left", "the back strand" or "the strand to the right".
 fn read_direction(edit words: Words, earlier: [Leg]) -> Side? {
-  if words.skip("back") {
+  // A noun that comes first ends the phrase before, as in "over two strands".
+  var lead = words.lead()
+  if words.is_at_noun() { _ = lead.remove(0) }
+  if lead.any(word => plurals.has(word)) { fail PhraseError.second_strand }
+
+  (side, may_be_strand) = if words.skip("back") {
     previous = earlier.last() else fail PhraseError.nothing_to_go_back_from
-    return previous.toward.opposite()
+    (previous.toward.opposite(), lead.last() == "the")
+  } else if words.skip("to") {
+    (words.side(), lead.any(is_noun))
+  } else {
+    // After a pass, a bare side can't be told from the start of a move such as "right over two".
+    bare = try words.read(Side.from_name)
+    if not earlier.is_empty() { fail PhraseError.second_move }
+    (bare, lead.any(word => word != ","))
   }
 
-  if words.skip("to") { return words.side() }
-
-  // After a pass, a bare side can't be told from the start of a move such as "right over two".
-  side = try words.read(Side.from_name)
-  if not earlier.is_empty() { fail PhraseError.second_move }
+  if may_be_strand or words.is_at_noun() { fail PhraseError.second_strand }
   side
 }
 
@@ -171,7 +203,7 @@ pub fn parse(phrase: Str, strands: StrandCount) -> Move {
   var place = start, followed = 0  // The hand is at `place` after the first `followed` legs.
   loop {
     written = read_direction(edit words, legs)
-    level = words.read(Level.from_name) else fail words.expected("\"over\" or \"under\"")
+    level = words.level()
     if words.named_strand() is some(number) {
       for earlier in legs[followed..] { place = earlier.end(place, strands) }
       followed = legs.size
@@ -182,7 +214,7 @@ pub fn parse(phrase: Str, strands: StrandCount) -> Move {
       if written is some(side) and side != leg.toward { fail PhraseError.heads_away(number, side) }
       legs.push(leg)
     } else {
-      passed = words.read(count) else fail words.expected("how many strands, from one up")
+      passed = words.read(count) else fail words.expected(how_many)
       toward =
         written else legs.last()?.toward else first_heading else fail PhraseError.no_direction
       legs.push(Leg { toward, level, count: passed })
