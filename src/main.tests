@@ -184,6 +184,13 @@ test "a move with no count doesn't take one from the next move on its line" with
   })
 }
 
+test "a direction after its count isn't given to the next pass" with scenarios {
+  with_tool(() => {
+    expect refusal(5, "Take the third strand from the left over one to the left, then under one.")
+      == "braid: line 2: a direction goes just before the \"over\" or \"under\" that it's for, as in \"to the left over one\"\n"
+  })
+}
+
 test "a move that picks up several strands is refused" with scenarios {
   move = each("Take the two right strands over one.", "Take two strands from the left over two.")
   with_tool(() => {
