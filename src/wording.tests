@@ -72,12 +72,12 @@ const spelled: List<Text> = [
   "twelve", "thirteen",
 ]
 
-fn Pass.words(self, strands: StrandCount) -> Text {
+fn Pass.words(self, strands: StrandCount, is_turn_last: Bool = false) -> Text {
   number = @number(strands)
   turn = match @turn {
     :unsaid => ""
-    :back => "back "
-    :to(side) => "to the {side.name} "
+    :back => "back"
+    :to(side) => "to the {side.name}"
   }
 
   reach = match (@reach, @is_terse) {
@@ -87,7 +87,7 @@ fn Pass.words(self, strands: StrandCount) -> Text {
     (:strand, false) => "the {@noun.name} {spelled[number]}"
   }
 
-  "{turn}{@level.name} {reach}"
+  if is_turn_last { "{@level.name} {reach} {turn}" } else { "{turn} {@level.name} {reach}" }
 }
 
 test "the strand in hand passes exactly the strands that are counted or named" (
@@ -107,6 +107,23 @@ test "the strand in hand passes exactly the strands that are counted or named" (
     expect made(strands, longer) == (held, next.story)
     hand = next
     line = longer
+  }
+}
+
+test "a direction turns its own pass or is refused, whether it's written first or last" (
+  strands: StrandCount,
+  pick: u8,
+  passes: List<(Pass, Bool)>,
+) {
+  joint = each(",", " and", " then", ", and then")
+  held = Int(pick) % strands
+  var hand = Hand { ..Hand(strands, held), heading: :right }
+  var line = "Take strand {held + 1} from the left"
+  for (pass, is_turn_last) in passes {
+    hand = hand.after(pass) else continue
+    line.add(" {pass.words(strands, is_turn_last)}")
+    if made(strands, line) is some(read_as) { expect read_as == (held, hand.story) }
+    line.add(joint)
   }
 }
 
