@@ -11,6 +11,7 @@ pub type PhraseError =
   | side_before_noun(side: Text, noun: Text)
   | second_move
   | second_strand
+  | late_direction
   | crosses_itself(number: Int)
   | heads_away(number: Int, written: Side)
 
@@ -27,6 +28,7 @@ pub fn PhraseError.message(self) -> Text {
     :side_before_noun(side, noun) => "\"{side}\" can't come between the number and \"{noun}\": pick the strand as in \"second from the right\""
     :second_move => "each move needs its own line. To turn the same strand, write \"back\", \"to the left\" or \"to the right\""
     :second_strand => "a move takes one strand, but this seems to name a second. Give each move its own line, or for a direction write just \"back\", \"to the left\" or \"to the right\""
+    :late_direction => "a direction goes just before the \"over\" or \"under\" that it's for, as in \"to the left over one\""
     :crosses_itself(number) => "strand {number} is the one in hand, so it can't be crossed"
     :heads_away(number, written) => "strand {number} lies to the {written.opposite().name}, but the move says to go {written.name}"
   }
@@ -168,6 +170,11 @@ fn read_strand(edit words: Words, strands: StrandCount) -> (Int, Side?) {
   (place_from(:left, number, strands), heading)
 }
 
+// How strongly these fillers set two words apart.
+fn pause(between: [Text]) -> Int {
+  if between.has("and") or between.has("then") { 2 } else if between.has(",") { 1 } else { 0 }
+}
+
 // Reads the direction that's written for the next pass, if there is one. The same words can name
 // another strand, as in "and the left", "the back strand" or "the strand to the right".
 fn read_direction(edit words: Words, earlier: [Leg]) -> Side? {
@@ -189,6 +196,12 @@ fn read_direction(edit words: Words, earlier: [Leg]) -> Side? {
   }
 
   if may_be_strand or words.is_at_noun() { fail PhraseError.second_strand }
+
+  // In "over one to the left, then under one", the direction is for the pass that's been made.
+  if earlier.last() is some(made) and side != made.toward and pause(lead) < pause(words.lead()) {
+    fail PhraseError.late_direction
+  }
+
   side
 }
 

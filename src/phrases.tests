@@ -46,6 +46,14 @@ test "a named strand sets the direction, and a bare number is still a count" {
     == "Take the leftmost strand over three."
 }
 
+test "a direction that plainly turns the next pass, or turns nothing, is accepted" {
+  turn = each(" back", ", back,", ", then back,", ", then back and", " and to the left,")
+  expect reworded("left over 2{turn} under 1")
+    == "Take the leftmost strand over two and back under one."
+  expect reworded("left over 2 to the right, then under 1")
+    == "Take the leftmost strand over two and under one."
+}
+
 test "a move that can't be followed is explained" {
   expect complaint("strand 3 over 1")
     == "say which way an inner strand goes, as in \"to the left over one\""
