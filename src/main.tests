@@ -191,6 +191,13 @@ test "a direction after its count isn't given to the next pass" with scenarios {
   })
 }
 
+test "going from right to left doesn't count the strand from the right" with scenarios {
+  with_tool(() => {
+    expect refusal(6, "Take strand 3 from right to left over one.")
+      == "braid: line 2: write \"to the left\" for a direction, or \"from the right\" to count from that side\n"
+  })
+}
+
 test "a move that picks up several strands is refused" with scenarios {
   move = each("Take the two right strands over one.", "Take two strands from the left over two.")
   with_tool(() => {
