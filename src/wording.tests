@@ -243,6 +243,27 @@ test "the strand that's picked up is the one that's meant, and never stands in f
   }
 }
 
+test "the words for a direction never change which strand is picked up" {
+  (number, side) = (each(2..=5), each(Side.all))
+  (to, from) = (side.name, side.opposite().name)
+  for pickup in ["strand {number}", "the {nth[number - 1]} ribbon"] {
+    for way in [
+      "{to}",
+      "to {to}",
+      "{to}ward",
+      "toward the {to}",
+      "{from} to {to}",
+      "from {from} to {to}",
+    ] {
+      for line in ["Take {pickup} {way} over one.", "Take {pickup}, {way}, over one."] {
+        if made(6, line) is some(read_as) {
+          expect read_as == (number - 1, [(number - 1 + side.step, true)])
+        }
+      }
+    }
+  }
+}
+
 test "a strand that's counted from a side heads away from it, on any number of strands" {
   (strands, side) = (each(3..=12), each(Side.all))
   for number in 1..=strands {
