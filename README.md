@@ -59,7 +59,8 @@ Once a strand has passed another, write a direction as `back`, `to the left` or 
 looks like a second move on the line, and is refused.
 
 A direction goes before its `over` or `under`, so `over one to the left, then under one` is refused
-unless the strand was going left anyway.
+unless the strand was going left anyway. `strand 3 from right to left` is refused, since `from the right`
+counts the strands from that side.
 
 A direction that could be a second strand is refused too, as in `and the right`, `the back strand` or
 `then take the strand to the right`. Each `over` or `under` needs its count or strand straight after it.

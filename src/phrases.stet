@@ -9,6 +9,7 @@ pub type PhraseError =
   | nothing_to_go_back_from
   | several_strands(plural: Text)
   | side_before_noun(side: Text, noun: Text)
+  | right_to_left
   | second_move
   | second_strand
   | late_direction
@@ -26,6 +27,8 @@ pub fn PhraseError.message(self) -> Text {
     :several_strands(plural) =>
       "a move takes one strand, so \"{plural}\" can't come before its first \"over\" or \"under\""
     :side_before_noun(side, noun) => "\"{side}\" can't come between the number and \"{noun}\": pick the strand as in \"second from the right\""
+    :right_to_left =>
+      "write \"to the left\" for a direction, or \"from the right\" to count from that side"
     :second_move => "each move needs its own line. To turn the same strand, write \"back\", \"to the left\" or \"to the right\""
     :second_strand => "a move takes one strand, but this seems to name a second. Give each move its own line, or for a direction write just \"back\", \"to the left\" or \"to the right\""
     :late_direction => "a direction goes just before the \"over\" or \"under\" that it's for, as in \"to the left over one\""
@@ -136,14 +139,17 @@ fn place_from(side: Side, number: Int, strands: StrandCount) -> Int {
   if side is :left { number - 1 } else { strands - number }
 }
 
-// Refuses the ways of picking up that would mean another strand once their nouns are skipped, such
-// as "two strands from the left" and "the second right strand".
+// Refuses the ways of picking up that would be read as another strand, such as "two strands from
+// the left" and "the second right strand".
 fn check_pickup(texts: [Text]) {
   first_pass = texts.find_where(word => Level.from_name(word) is not none) else return
   pickup = texts[..first_pass]
   if pickup.first_where(word => plurals.has(word)) is some(plural) {
     fail PhraseError.several_strands(plural)
   }
+
+  // "From left to right" picks the same strand whether it's a direction or the side to count from.
+  if pickup.join(" ").contains("from right to left") { fail PhraseError.right_to_left }
 
   number_at = pickup.find_where(word => strand_number(word) is not none) else return
   from_number = pickup[number_at..]
