@@ -198,6 +198,13 @@ test "going from right to left doesn't count the strand from the right" with sce
   })
 }
 
+test "a number after \"strands\" isn't a count" with scenarios {
+  with_tool(() => {
+    expect refusal(5, "Take strand 1 over strands 3.")
+      == "braid: line 2: write \"strand 3\" to name one strand, or \"3 strands\" for a count\n"
+  })
+}
+
 test "a move that picks up several strands is refused" with scenarios {
   move = each("Take the two right strands over one.", "Take two strands from the left over two.")
   with_tool(() => {
