@@ -127,6 +127,17 @@ test "a direction turns its own pass or is refused, whether it's written first o
   }
 }
 
+test "a number that follows a noun names a strand, or is refused" {
+  (noun, ending, article) = (each(Noun.all).name, each("", "s"), each("", "the "))
+  for number in 2..=12 {
+    for written in [Text(spelled[number]), "{number}"] {
+      if made(12, "left over {article}{noun}{ending} {written}") is some((_, story)) {
+        expect story.last() == (number - 1, true)
+      }
+    }
+  }
+}
+
 // Every way to pick up the strand at `place` and send it to one side, ready for "over" or "under".
 fn pickups(strands: StrandCount, place: Int, toward: Side) -> List<Text> {
   var all: List<Text> = [
