@@ -18,7 +18,7 @@
    drawn as some other move.
 
 ## Other rules
-- Only the singular names a strand, so "over strands 2" is a count.
+- "Over strands 2" is refused, since it could be a slip for "strand 2" or for "2 strands".
 - Two crossings undo each other even if something unrelated happens between them, as long as nothing
   touched either strand. That holds from one cycle into the next too.
 - A strand is loose if it always lies beneath the rest, or between two layers, and so are several

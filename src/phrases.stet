@@ -13,6 +13,7 @@ pub type PhraseError =
   | second_move
   | second_strand
   | late_direction
+  | number_after_plural(number: Int)
   | crosses_itself(number: Int)
   | heads_away(number: Int, written: Side)
 
@@ -32,6 +33,8 @@ pub fn PhraseError.message(self) -> Text {
     :second_move => "each move needs its own line. To turn the same strand, write \"back\", \"to the left\" or \"to the right\""
     :second_strand => "a move takes one strand, but this seems to name a second. Give each move its own line, or for a direction write just \"back\", \"to the left\" or \"to the right\""
     :late_direction => "a direction goes just before the \"over\" or \"under\" that it's for, as in \"to the left over one\""
+    :number_after_plural(number) =>
+      "write \"strand {number}\" to name one strand, or \"{number} strands\" for a count"
     :crosses_itself(number) => "strand {number} is the one in hand, so it can't be crossed"
     :heads_away(number, written) => "strand {number} lies to the {written.opposite().name}, but the move says to go {written.name}"
   }
@@ -117,7 +120,11 @@ fn Words.level(edit self) -> Level {
 
 // Reads the number in "strand 2" or "ribbon two".
 fn Words.named_strand(edit self) -> Int? {
-  if @lead().any(word => nouns.has(word)) { @read(cardinal) } else { none }
+  lead = @lead()
+  noun = try lead.last_where(is_noun)
+  number = try @read(cardinal)
+  if plurals.has(noun) { fail PhraseError.number_after_plural(number) }
+  number
 }
 
 fn position_in(names: [Text], word: Str) -> Int? { try names.find_where(name => name == word) + 1 }
