@@ -20,6 +20,10 @@ test "a pattern has a title, ribbons and moves" {
   expect pattern.cycle() == [Crossing { gap: 0, top: :left }, Crossing { gap: 1, top: :right }]
 }
 
+test "a color code may have commas of its own" {
+  expect complaint("colors: rgb(255, 0, 0), gold, teal\nleft over 1") == "accepted"
+}
+
 test "a plait has three to twelve strands" {
   strands = each(1..=13)
   source = "colors: red" + ", red".repeat(strands - 1) + "\nleft over 1"
