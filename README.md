@@ -31,8 +31,8 @@ of two others is reported as woven in.
     Take the leftmost strand over two and under one.
     Take the rightmost strand over one.
 
-`colors:` has a CSS color name or code for each strand, from left to right. The title is optional.
-Each line after that is one move, and together they make one cycle.
+`colors:` has a CSS color name or a code, such as `#c8452f` or `rgb(200, 69, 47)`, for each strand from
+left to right. The title is optional. Each line after that is one move, and together they make one cycle.
 
 | To | Write |
 |-|-|

@@ -26,7 +26,9 @@ pub fn Mistake.explain(self) -> Text {
 }
 
 fn parse_ribbon(name: Str, line: Int) -> Ribbon {
-  color = colors.parse(name) else colors.parse(name.replace(" ", "")) else fail Mistake {
+  // CSS has no space in "midnight blue", but those in "rgb(0 128 255)" matter.
+  css = if name.has('(') { Text(name) } else { name.replace(" ", "") }
+  color = colors.parse(css) else fail Mistake {
     line,
     message: "\"{name}\" isn't a color: write names such as teal or codes such as #1a7f8c, with commas between them",
   }
@@ -38,8 +40,23 @@ fn parse_ribbon(name: Str, line: Int) -> Ribbon {
   Ribbon { name, color }
 }
 
+// Splits a list at its commas, apart from those inside a code such as "rgb(255, 0, 0)".
+fn split_colors(list: Str) -> List<Str> {
+  var names = List<Str>(), start = 0, is_inside = false
+  for at, byte in list.bytes {
+    if byte is '(' | ')' { is_inside = byte == '(' }
+    if byte == ',' and not is_inside {
+      names.push(list[start..at])
+      start = at + 1
+    }
+  }
+
+  names.push(list[start..])
+  names
+}
+
 fn parse_ribbons(names: Str, line: Int) -> Ribbons {
-  ribbons = names.split(',').map(name => parse_ribbon(unicode.trim(name), line))
+  ribbons = split_colors(names).map(name => parse_ribbon(unicode.trim(name), line))
   if not (min_strands <= ribbons.size <= max_strands) {
     fail Mistake {
       line,
