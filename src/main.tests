@@ -326,6 +326,14 @@ test "neither the pattern nor an earlier picture is lost to a mistake" with scen
   })
 }
 
+test "a pattern that's piped in isn't saved over" with scenarios {
+  with_tool(() => {
+    expect run_command("- -o three", input: three)
+      == CommandResult { exit_code: 2, stderr: "braid: --out would overwrite the pattern\n" }
+    expect read_file("three") == three
+  })
+}
+
 test "a kill, a power cut or a failing disk leaves the old picture or the new one" with scenarios {
   with_tool(() => {
     expect run_command("three -o out.svg --cycles 1").exit_code == 0
