@@ -18,7 +18,7 @@ expect_text() {
   grep -qF -- "$2" "$1" || { echo "expected '$2' in $1, but got: $(cat "$1")"; exit 1; }
 }
 
-printf 'colors: red, gold, teal\nleft over 1\nright over 1\n' > three
+printf '# The everyday plait.\ncolors: red, gold, teal\nleft over 1\nright over 1\n' > three
 expect_exit 0 "$PROGRAM" three
 expect_text err 'The colors repeat after 3 cycles.'
 expect_text out '</svg>'
@@ -32,16 +32,33 @@ cp three original
 ln -s three linked
 ln three twin
 for out in three linked twin; do
-  expect_exit 2 "$PROGRAM" three -o "$out"
-  expect_exit 2 "$PROGRAM" - -o "$out" < three
-  expect_text err 'would overwrite the pattern'
-  cmp original "$out"
+  for route in \
+    '"$PROGRAM" three -o "$1"' \
+    '"$PROGRAM" - -o "$1" < three' \
+    '"$PROGRAM" - -o "$1" <> three' \
+    '{ read -r comment; "$PROGRAM" - -o "$1"; } < three' \
+    '"$PROGRAM" /dev/stdin -o "$1" < three' \
+    'cat three | "$PROGRAM" - -o "$1"' \
+    'cat three | "$PROGRAM" /dev/stdin -o "$1"'
+  do
+    expect_exit 2 sh -c "$route" sh "$out"
+    expect_text err 'would overwrite the pattern'
+    cmp original "$out"
+  done
 done
 
 expect_exit 0 "$PROGRAM" - -o redirected.svg < three
 cmp printed.svg redirected.svg
 cat three | expect_exit 0 "$PROGRAM" - -o piped.svg
 cmp printed.svg piped.svg
+
+# Anything else can be saved to: an empty file, an earlier picture or a pipe.
+: > other.svg
+for _ in 1 2; do
+  expect_exit 0 "$PROGRAM" three -o other.svg
+  cmp printed.svg other.svg
+done
+"$PROGRAM" three -o /dev/stdout 2> err | cmp printed.svg -
 
 expect_exit 2 "$PROGRAM" missing
 expect_text err 'no such file or folder'
