@@ -37,6 +37,7 @@
 - Each crossing is packed as high as it can go, so of two separate groups, the one with fewer
   crossings finishes early and hangs straight.
 - A see-through color is refused, since it would hide which ribbon is on top.
-- `--out` may not name the pattern, even through a link or when the pattern is redirected to standard
-  input. A run that fails leaves an earlier picture as it was.
+- `--out` may not name the pattern, even through a link or when the pattern is piped or redirected to
+  standard input. Any file that ends with the very text that was read counts, so a copy does too, and
+  a file that can't be read to tell is left alone. A run that fails leaves an earlier picture as it was.
 - Nothing limits the moves or the cycles. The SVG is built in memory, at 1 to 2 KB a crossing.

@@ -25,18 +25,6 @@ table Trouble | exit_code: u8 {
 
 type Failure { trouble: Trouble, message: Text }
 
-// `file` is where the contents came from, even if that was redirected to standard input.
-data Input { contents: List<u8>, file: io.Stat? }
-
-fn read_input(name: cli.FileOrDash) -> Input {
-  if name.path() is some(path) {
-    return Input { contents: io.reader(path).read_all(), file: io.stat(path) }
-  }
-
-  redirected = io.open_stdin() else return Input { contents: io.read_stdin(), file: none }
-  Input { contents: redirected.read_all(), file: redirected.stat() }
-}
-
 fn parse_pattern(contents: [u8]) -> pattern.Pattern {
   source = contents.utf8()
     else fail Failure { trouble: :bad_pattern, message: "the pattern isn't UTF-8 text" }
@@ -45,13 +33,22 @@ fn parse_pattern(contents: [u8]) -> pattern.Pattern {
   }
 }
 
-fn refuse_to_overwrite(input: Input, out: cli.File?) {
-  (some(read_from), some(named)) = (input.file, out) else return
-  existing = io.stat(named.path()) catch e {
+fn file_ends_with(path: Path, ending: [u8]) -> Bool {
+  file = io.stat(path) else return false
+  file.kind is :file
+    and file.size >= ending.size
+    and io.open(path).read_exact(file.size - ending.size, ending.size) == ending
+}
+
+// A pipe doesn't say which file it was fed from, so the pattern's file is known by what it holds.
+// A script may have read its first lines, before it handed us the rest.
+fn refuse_to_overwrite(contents: [u8], out: cli.File?) {
+  named = out else return
+  is_pattern = file_ends_with(named.path(), contents) catch e {
     fail Failure { trouble: :lost_output, message: "{e}" }
   }
 
-  if existing is some(file) and file.is_same_file(read_from) {
+  if is_pattern {
     fail Failure { trouble: :bad_input, message: "--out would overwrite the pattern" }
   }
 }
@@ -61,12 +58,12 @@ fn run(options: Options) {
     parse_pattern returned _ and refuse_to_overwrite returned _
   }
 
-  input = read_input(options.pattern) catch e {
+  contents = io.reader_or_stdin(options.pattern.path()).read_all() catch e {
     fail Failure { trouble: :bad_input, message: "{e}" }
   }
 
-  wanted = parse_pattern(input.contents)
-  refuse_to_overwrite(input, options.out)
+  wanted = parse_pattern(contents)
+  refuse_to_overwrite(contents, options.out)
   plait = Plait.of(wanted, options.cycles)
   svg = sheet.draw(wanted, plait)
   io.save_or_print(options.out?.path(), add => add(svg)) catch e {
