@@ -53,10 +53,26 @@ fn refuse_to_overwrite(contents: [u8], out: cli.File?) {
   }
 }
 
+// This is the pattern that was read, and the plait that was worked out from it.
+spec fn is_worked_out(wanted: pattern.Pattern, plait: Plait, cycles: Cycles?) -> Bool {
+  any parse_pattern returned parsed { parsed == wanted }
+    and any Plait.of(from, length) returned made {
+      from == wanted and length == cycles and made == plait
+    }
+}
+
 fn run(options: Options) {
-  claim before io.save_or_print(_, _) {
-    parse_pattern returned _ and refuse_to_overwrite returned _
+  // The only file that's written is the one that was checked against the pattern.
+  claim never uses files except [files.read, io.save_or_print]
+  claim before io.save_or_print(path, _) {
+    path == options.out?.path() and any parse_pattern(source) returned _ {
+      refuse_to_overwrite(source, options.out) returned _
+    }
   }
+
+  claim before sheet.draw(drawn, shown) { is_worked_out(drawn, shown, options.cycles) }
+  claim before report.facts(told, shown) { is_worked_out(told, shown, options.cycles) }
+  claim before report.warnings(told, shown) { is_worked_out(told, shown, options.cycles) }
 
   contents = io.reader_or_stdin(options.pattern.path()).read_all() catch e {
     fail Failure { trouble: :bad_input, message: "{e}" }

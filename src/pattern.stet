@@ -11,6 +11,11 @@ pub type Ribbons = List<Ribbon> where min_strands <= it.size <= max_strands
 
 pub data Step { move: Move, crossings: List<Crossing> }
 
+// Its crossings are those of its move, and none is off the edge of the plait.
+spec fn Step.is_sound(self, strands: Int) -> Bool {
+  @move.is_made_by(@crossings) and every crossing in @crossings { crossing.gap + 1 < strands }
+}
+
 pub data Pattern { title: Text?, ribbons: Ribbons, steps: List<Step> }
 
 pub fn Pattern.strands(self) -> StrandCount { @ribbons.size }
@@ -68,7 +73,7 @@ fn parse_ribbons(names: Str, line: Int) -> Ribbons {
 }
 
 fn parse_step(phrase: Str, strands: StrandCount, line: Int) -> Step {
-  claim if succeeds { result.move.is_made_by(result.crossings) }
+  claim if succeeds { result.is_sound(strands) }
 
   {
     move = phrases.parse(phrase, strands)
@@ -85,7 +90,7 @@ fn parse_step(phrase: Str, strands: StrandCount, line: Int) -> Step {
 
 pub fn parse(source: Str) -> Pattern {
   claim if succeeds {
-    every step in result.steps { step.move.is_made_by(step.crossings) }
+    every step in result.steps { step.is_sound(result.strands()) }
   }
 
   var title: Text? = none, ribbons: Ribbons? = none, steps = List<Step>()
