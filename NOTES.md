@@ -4,6 +4,17 @@
 - **Should "the second from the right strand" be refused?** We say yes, since it has "right" between
   the number and the word "strand", though its meaning is plain. So is any move that has a number, a
   side and then "strand" or "ribbon" before its first pass.
+- **Should "Take the second right over one" and "Take two from the left over two" be refused?** With
+  "strand" or "strands" they are. Without, they look like the shorthands "3 right over 1" and "2 from
+  left over 2", so both move the second strand from the left, which may not be what was meant. Refusing
+  them would refuse those shorthands wherever the number is spelled out.
+- **Should a cycle that untangles completely still be called woven?** On three strands, "left over 2"
+  three times and then "left under 2" three times twists a rope and untwists it. It gets "Every strand is
+  woven in", by the agreed limit on sliding that README.md gives. Catching it takes a search that slides.
+- **Should the main weave be called loose when it lies above the rest?** The spec says that strands which
+  always lie above are loose. We name the strands beneath it instead, since those are the ones that fall out.
+- **Should `--cycles` have a limit?** We set none, since the spec gives none. 100,000 cycles of the
+  everyday plait take 800 MB, so a few more zeros would use up the memory in place of being refused.
 
 ## Rules that must always hold
 1. The strand that I name is the one that moves, and it goes over and under exactly the strands that
@@ -40,4 +51,4 @@
 - `--out` may not name the pattern, even through a link or when the pattern is piped or redirected to
   standard input. Any file that ends with the very text that was read counts, so a copy does too, and
   a file that can't be read to tell is left alone. A run that fails leaves an earlier picture as it was.
-- Nothing limits the moves or the cycles. The SVG is built in memory, at 1 to 2 KB a crossing.
+- Nothing limits the moves or the cycles. The SVG is built in memory, which takes about 4 KB a crossing.

@@ -72,7 +72,7 @@ in the pictures number them by where they started.
 
 Proved, for three to twelve strands and any moves:
 - **Moves.** Once a move has been read, the strand that's picked up goes over and under exactly the
-  strands that it says, in order, and nothing else crosses. It's refused at that stage only if it
+  strands that it says, in order, and nothing else crosses. It's refused at that stage just if it
   would run off the edge. Heading for a named strand passes that strand last, provided that the reader
   has kept track of where the hand is. Reading the words is only tested.
 - **Canceling** only strikes out pairs that immediately undo each other, and leaves no such pair. No
@@ -88,12 +88,13 @@ Proved, for three to twelve strands and any moves:
 - **The plait** that's handed to the drawing and the report is made of those answers: its rows are the
   pattern's own cycles, canceled and packed. It has as many cycles as `--cycles` asks for, or else a
   whole number of color repeats. Working it out always ends, including the searches for the repeat and
-  for loose strands.
-- **Saving** comes only after the pattern has been read without a mistake, and `--out` has passed its
-  check. That the check knows the pattern's file is only tested.
+  for loose strands. That a cycle has all of the moves, in their order, is only tested.
+- **Saving** comes only after the pattern has been read without a mistake, and `--out` has been checked
+  against it. No other file is saved. That the check knows the pattern's file is only tested.
 
 The proofs are about runs that don't crash or run out of memory. Indexes and sums are checked as the
-program runs, and so is that every crossing lies between two of the plait's strands.
+program runs, and so is that every crossing still lies between two of the plait's strands after canceling
+and packing.
 
 Only tested:
 - Reading a pattern. Moves in many wordings are compared with a model of a hand on a row of strands.
