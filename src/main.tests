@@ -334,6 +334,19 @@ test "a pattern that's piped in isn't saved over" with scenarios {
   })
 }
 
+test "neither another pattern nor one that's edited in a pipe is saved over" with scenarios {
+  five = "colors: crimson, gold, teal, navy, plum\nTake the leftmost strand over two and under one.\nTake the rightmost strand over one.\n"
+  (command, input) = each(("three -o five", ""), ("- -o three", three.replace("gold", "navy")))
+  with_tool(() => {
+    write_file("five", five)
+    result = run_command(command, input: input)
+    expect result.exit_code == 2 and result.stdout == "" and result.stderr.contains("overwrite")
+    expect read_file("three") == three and read_file("five") == five
+
+    expect run_command("five -o p.svg").stderr.contains("5 strands")
+  })
+}
+
 test "a kill, a power cut or a failing disk leaves the old picture or the new one" with scenarios {
   with_tool(() => {
     expect run_command("three -o out.svg --cycles 1").exit_code == 0
