@@ -61,6 +61,18 @@ spec fn is_worked_out(wanted: pattern.Pattern, plait: Plait, cycles: Cycles?) ->
     }
 }
 
+// The run has seen that there's no ordinary file here, or an empty one, or one that begins "<svg".
+spec fn has_nothing_to_lose(path: Path) -> Bool {
+  any io.stat(looked_at) returned found {
+    looked_at == path and if found is some(file) { file.kind is not :file or file.size == 0 }
+  }
+    or any io.open(opened) returned file {
+      opened == path and any io.File.read_exact(source, at, _) returned start {
+        identical(source, file) and at == 0 and start == "<svg".bytes
+      }
+    }
+}
+
 fn run(options: Options) {
   // The only file that's written is the one that was checked against the pattern.
   claim never uses files except [files.read, io.save_or_print]
@@ -68,6 +80,10 @@ fn run(options: Options) {
     path == options.out?.path() and any parse_pattern(source) returned _ {
       refuse_to_overwrite(source, options.out) returned _
     }
+  }
+
+  claim before io.save_or_print(out, _) {
+    if out is some(path) { has_nothing_to_lose(path) }
   }
 
   claim before sheet.draw(drawn, shown) { is_worked_out(drawn, shown, options.cycles) }

@@ -1,5 +1,8 @@
 // These tests run the real main on a simulated machine.
-import server/scenarios { CommandResult, check_all_or_nothing, read_file, run_command, write_file }
+import file_details
+import server/scenarios {
+  CommandResult, check_all_or_nothing, read_file, read_file_bytes, run_command, write_file,
+}
 import ./cancel
 import ./crossings { Crossing, Side, StrandCount, starting_order }
 import ./helpers { stories, times }
@@ -344,6 +347,53 @@ test "neither another pattern nor one that's edited in a pipe is saved over" wit
     expect read_file("three") == three and read_file("five") == five
 
     expect run_command("five -o p.svg").stderr.contains("5 strands")
+  })
+}
+
+// How a file might begin: as a picture does, nearly so, or otherwise.
+const openings: List<Text> = [
+  "",
+  "<svg",
+  "<svg ",
+  "<sv",
+  "<SVG",
+  " <svg",
+  "\n<svg",
+  "\u{feff}<svg",
+  "<?xml?><svg",
+  three,
+]
+
+test "--out replaces a file just if it's empty or begins as a picture does" (rest: List<u8>)
+    with scenarios {
+  with_tool(() => {
+    file_details.make_symlink("old", "link")
+    picture = run_command("three --cycles 1").stdout
+    for opening in openings {
+      for held in [concat([opening]), concat([opening, rest]), concat([opening, three])] {
+        for out in ["old", "link"] {
+          write_file("old", held)
+          result = run_command("three --cycles 1 -o {out}")
+          if held.is_empty() or held.starts_with("<svg") {
+            expect result.exit_code == 0 and read_file("old") == picture
+          } else {
+            expect result.exit_code == 2 and result.stderr.contains("overwrite")
+            expect read_file_bytes("old") == held
+          }
+        }
+      }
+    }
+  })
+}
+
+test "a file that can't be read to tell is left alone" with scenarios {
+  held = each("<svg/>", "notes")
+  with_tool(() => {
+    write_file("old", held)
+    file_details.chmod("old", 0o200)
+    result = run_command("three -o old")
+    expect result.exit_code == 2 and result.stderr.contains("overwrite")
+    expect read_file("old") == held
   })
 }
 

@@ -27,8 +27,9 @@ mv out printed.svg
 expect_exit 0 "$PROGRAM" three -o saved.svg
 cmp printed.svg saved.svg
 
-# However the pattern is reached, it's never saved over.
+# However a pattern is reached, it's never saved over.
 cp three original
+sed s/red/plum/ three > another
 ln -s three linked
 ln three twin
 for out in three linked twin; do
@@ -39,7 +40,10 @@ for out in three linked twin; do
     '{ read -r comment; "$PROGRAM" - -o "$1"; } < three' \
     '"$PROGRAM" /dev/stdin -o "$1" < three' \
     'cat three | "$PROGRAM" - -o "$1"' \
-    'cat three | "$PROGRAM" /dev/stdin -o "$1"'
+    'cat three | "$PROGRAM" /dev/stdin -o "$1"' \
+    'sed s/gold/navy/ three | "$PROGRAM" - -o "$1"' \
+    '"$PROGRAM" another -o "$1"' \
+    '"$PROGRAM" another -o /dev/stdout >> "$1"'
   do
     expect_exit 2 sh -c "$route" sh "$out"
     expect_text err 'would overwrite the pattern'
@@ -52,13 +56,25 @@ cmp printed.svg redirected.svg
 cat three | expect_exit 0 "$PROGRAM" - -o piped.svg
 cmp printed.svg piped.svg
 
-# Anything else can be saved to: an empty file, an earlier picture or a pipe.
+# An empty file, an earlier picture, a link to a new file, a pipe or a device can be saved to.
 : > other.svg
 for _ in 1 2; do
   expect_exit 0 "$PROGRAM" three -o other.svg
   cmp printed.svg other.svg
 done
 "$PROGRAM" three -o /dev/stdout 2> err | cmp printed.svg -
+expect_exit 0 "$PROGRAM" three -o /dev/stdout
+cmp printed.svg out
+expect_exit 0 "$PROGRAM" three -o /dev/null
+
+ln -s new.svg dangling
+expect_exit 0 "$PROGRAM" three -o dangling
+cmp printed.svg new.svg
+
+mkfifo fifo
+timeout 60 cmp printed.svg fifo &
+expect_exit 0 "$PROGRAM" three -o fifo
+wait $!
 
 expect_exit 2 "$PROGRAM" missing
 expect_text err 'no such file or folder'
