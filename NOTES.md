@@ -27,6 +27,8 @@
 6. The picture shows on top the ribbon that is on top.
 7. Every move in the forms that README.md gives is either read as described there or refused. None is
    drawn as some other move.
+8. `--out` never changes an existing file that has anything in it, unless that file begins as a picture
+   does.
 
 ## Other rules
 - "Over strands 2" is refused, since it could be a slip for "strand 2" or for "2 strands".
@@ -48,7 +50,7 @@
 - Each crossing is packed as high as it can go, so of two separate groups, the one with fewer
   crossings finishes early and hangs straight.
 - A see-through color is refused, since it would hide which ribbon is on top.
-- `--out` may not name the pattern, even through a link or when the pattern is piped or redirected to
-  standard input. Any file that ends with the very text that was read counts, so a copy does too, and
-  a file that can't be read to tell is left alone. A run that fails leaves an earlier picture as it was.
+- `--out /dev/stdout` is a link like any other, so it's refused if standard output is an ordinary file
+  that already holds something other than a picture.
+- A run that fails leaves an earlier picture as it was.
 - Nothing limits the moves or the cycles. The SVG is built in memory, which takes about 4 KB a crossing.

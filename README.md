@@ -16,8 +16,14 @@ Without `-o` the SVG is printed, and `-` reads the pattern from standard input. 
 color repeats, unless you ask for a length, as with `--cycles 4`. examples/ has more patterns, and
 examples/loose.braid is one that falls apart.
 
-It exits with 1 for a mistake in the pattern, 2 for a wrong option or a file that can't be read, and
-3 if the picture can't be written. A loose plait is still drawn, and exits with 0.
+`-o`, or `--out`, replaces an existing ordinary file only if it's empty or begins with `<svg`, as this
+program's pictures do. Any other is left as it was, even through a link, and so is one that can't be
+read to tell. New files, pipes and devices can be written. The rule can't guard a file that the shell
+writes by `>` or `>>`.
+
+It exits with 1 for a mistake in the pattern, 2 for a wrong option, a file that can't be read or one
+that it won't overwrite, and 3 if the picture can't be written. A loose plait is still drawn, and exits
+with 0.
 
 The search for loose strands has one limit: a strand that only comes free by sliding past a crossing
 of two others is reported as woven in.
@@ -89,8 +95,10 @@ Proved, for three to twelve strands and any moves:
   pattern's own cycles, canceled and packed. It has as many cycles as `--cycles` asks for, or else a
   whole number of color repeats. Working it out always ends, including the searches for the repeat and
   for loose strands. That a cycle has all of the moves, in their order, is only tested.
-- **Saving** comes only after the pattern has been read without a mistake, and `--out` has been checked
-  against it. No other file is saved. That the check knows the pattern's file is only tested.
+- **Saving** comes only after the pattern has been read without a mistake, and `--out` has been seen to
+  be no ordinary file, an empty one or one that begins with `<svg`. No other file is saved. What
+  another program puts there between that look and the end of the save isn't guarded. That those files
+  do get written, and the exit code for the rest, are only tested.
 
 The proofs are about runs that don't crash or run out of memory. Indexes and sums are checked as the
 program runs, and so is that every crossing still lies between two of the plait's strands after canceling

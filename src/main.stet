@@ -33,24 +33,31 @@ fn parse_pattern(contents: [u8]) -> pattern.Pattern {
   }
 }
 
-fn file_ends_with(path: Path, ending: [u8]) -> Bool {
-  file = io.stat(path) else return false
-  file.kind is :file
-    and file.size >= ending.size
-    and io.open(path).read_exact(file.size - ending.size, ending.size) == ending
+const picture_start = "<svg"
+
+// A pipe or a device isn't read, since that could wait, or take what's meant for another program.
+fn refuse_to_overwrite(path: Path) {
+  file = io.stat(path) else return
+  if file.kind is not :file or file.size == 0 { return }
+
+  start = io.open(path).read_exact(0, picture_start.size) catch e {
+    fail Failure {
+      trouble: :bad_input,
+      message: "--out won't overwrite a file that it can't read: {e}",
+    }
+  }
+
+  if start != picture_start.bytes {
+    fail Failure {
+      trouble: :bad_input,
+      message: "--out won't overwrite a file that isn't a picture",
+    }
+  }
 }
 
-// A pipe doesn't say which file it was fed from, so the pattern's file is known by what it holds.
-// A script may have read its first lines, before it handed us the rest.
-fn refuse_to_overwrite(contents: [u8], out: cli.File?) {
-  named = out else return
-  is_pattern = file_ends_with(named.path(), contents) catch e {
-    fail Failure { trouble: :lost_output, message: "{e}" }
-  }
-
-  if is_pattern {
-    fail Failure { trouble: :bad_input, message: "--out would overwrite the pattern" }
-  }
+fn write_picture(out: Path?, svg: Str) {
+  if out is some(path) { refuse_to_overwrite(path) }
+  io.save_or_print(out, add => add(svg))
 }
 
 // This is the pattern that was read, and the plait that was worked out from it.
@@ -74,12 +81,11 @@ spec fn has_nothing_to_lose(path: Path) -> Bool {
 }
 
 fn run(options: Options) {
-  // The only file that's written is the one that was checked against the pattern.
+  // The only file that's written is the one that --out names, and only for a pattern with no
+  // mistake.
   claim never uses files except [files.read, io.save_or_print]
   claim before io.save_or_print(path, _) {
-    path == options.out?.path() and any parse_pattern(source) returned _ {
-      refuse_to_overwrite(source, options.out) returned _
-    }
+    path == options.out?.path() and parse_pattern returned _
   }
 
   claim before io.save_or_print(out, _) {
@@ -95,10 +101,8 @@ fn run(options: Options) {
   }
 
   wanted = parse_pattern(contents)
-  refuse_to_overwrite(contents, options.out)
   plait = Plait.of(wanted, options.cycles)
-  svg = sheet.draw(wanted, plait)
-  io.save_or_print(options.out?.path(), add => add(svg)) catch e {
+  write_picture(options.out?.path(), sheet.draw(wanted, plait)) catch io.Error(e) {
     fail Failure { trouble: :lost_output, message: "{e}" }
   }
 

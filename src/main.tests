@@ -320,10 +320,14 @@ test "a title can't add markup" with scenarios {
   })
 }
 
+const not_overwritten = CommandResult {
+  exit_code: 2,
+  stderr: "braid: --out won't overwrite a file that isn't a picture\n",
+}
+
 test "neither the pattern nor an earlier picture is lost to a mistake" with scenarios {
   with_tool(() => {
-    expect run_command("three -o ./three")
-      == CommandResult { exit_code: 2, stderr: "braid: --out would overwrite the pattern\n" }
+    expect run_command("three -o ./three") == not_overwritten
     expect run_command("- -o three", input: "nonsense").exit_code == 1
     expect read_file("three") == three
   })
@@ -331,8 +335,7 @@ test "neither the pattern nor an earlier picture is lost to a mistake" with scen
 
 test "a pattern that's piped in isn't saved over" with scenarios {
   with_tool(() => {
-    expect run_command("- -o three", input: three)
-      == CommandResult { exit_code: 2, stderr: "braid: --out would overwrite the pattern\n" }
+    expect run_command("- -o three", input: three) == not_overwritten
     expect read_file("three") == three
   })
 }
@@ -342,8 +345,7 @@ test "neither another pattern nor one that's edited in a pipe is saved over" wit
   (command, input) = each(("three -o five", ""), ("- -o three", three.replace("gold", "navy")))
   with_tool(() => {
     write_file("five", five)
-    result = run_command(command, input: input)
-    expect result.exit_code == 2 and result.stdout == "" and result.stderr.contains("overwrite")
+    expect run_command(command, input: input) == not_overwritten
     expect read_file("three") == three and read_file("five") == five
 
     expect run_command("five -o p.svg").stderr.contains("5 strands")
