@@ -224,6 +224,16 @@ test "the second right strand is refused, with a wording that works" with scenar
   })
 }
 
+test "the second right is refused, with wordings that work" with scenarios {
+  move = each("Take the second right over one.", "Take the second, right, over one.")
+  with_tool(() => {
+    expect refusal(6, move)
+      == "braid: line 2: \"second right\" could mean two things: write \"second from the right\" to count from that side, or \"second to the right\" for a direction\n"
+    expect run_moves(6, "Take the second from the right over one.").exit_code == 0
+    expect run_moves(6, "Take the second to the right over one.").exit_code == 0
+  })
+}
+
 test "the picture is printed or saved" with scenarios {
   with_tool(() => {
     printed = run_command("three")
