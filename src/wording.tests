@@ -254,6 +254,51 @@ test "the strand that's picked up is the one that's meant, and never stands in f
   }
 }
 
+// Every run of up to three of the small words that a pick-up can have.
+fn links() -> List<Text> {
+  small: List<Text> = [
+    "", ",", " the", " and", " then", " take", " from", " to", " strand", " ribbon",
+  ]
+  small.flat_map(a => small.flat_map(b => small.map(c => "{a}{b}{c}")))
+}
+
+table Opening | words: Str {
+  bare        | ""
+  article     | "Take the"
+  noun        | "Take strand"
+}
+
+test "a side after an ordinal is refused, unless a word between them says what it's for" (
+  strands: StrandCount,
+  pick: u8,
+  side: Side,
+  opening: Opening,
+) {
+  number = Int(pick) % strands + 1
+  for link in links() {
+    read_as =
+      made(strands, "{opening.words} {nth[number - 1]}{link} {side.name} over one.") else continue
+    if link.contains("from") {
+      meant = if side is :left { number - 1 } else { strands - number }
+      expect read_as == (meant, [(meant - side.step, true)])
+    } else {
+      expect link.contains("to") or Noun.all.any(noun => link.contains(noun.name))
+      expect read_as == (number - 1, [(number - 1 + side.step, true)])
+    }
+  }
+}
+
+test "an ordinal can be counted from a side, or sent to one" {
+  (number, side) = (each(2..=11), each(Side.all))
+  pickup = "Take the {nth[number - 1]}"
+  expect made(12, "{pickup} from the {side.name} over one.")?.0
+    == if side is :left { number - 1 } else { 12 - number }
+  for link in ["to the", "strand", "ribbon,"] {
+    expect made(12, "{pickup} {link} {side.name} over one.")
+      == (number - 1, [(number - 1 + side.step, true)])
+  }
+}
+
 test "the words for a direction never change which strand is picked up" {
   (number, side) = (each(2..=5), each(Side.all))
   (to, from) = (side.name, side.opposite().name)
