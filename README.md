@@ -60,6 +60,9 @@ A move takes one strand, so one that picks up `strands` or `ribbons` is refused.
 or `right` between the number and the word `strand` or `ribbon`. For "the second right strand", write
 `the second from the right` or `the second strand from the right`.
 
+An ordinal can't be followed by a bare `left` or `right`, even after a comma. For "the second right",
+write `the second from the right` to count from that side, or `the second to the right` for a direction.
+
 Once a strand has passed another, write a direction as `back`, `to the left` or `to the right`. A bare
 `left` or `right` works only before the first pass, as in `strand 3 left under 2`. After it, that
 looks like a second move on the line, and is refused.

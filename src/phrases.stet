@@ -9,6 +9,7 @@ pub type PhraseError =
   | nothing_to_go_back_from
   | several_strands(plural: Text)
   | side_before_noun(side: Text, noun: Text)
+  | side_after_ordinal(ordinal: Text, side: Text)
   | right_to_left
   | second_move
   | second_strand
@@ -28,6 +29,7 @@ pub fn PhraseError.message(self) -> Text {
     :several_strands(plural) =>
       "a move takes one strand, so \"{plural}\" can't come before its first \"over\" or \"under\""
     :side_before_noun(side, noun) => "\"{side}\" can't come between the number and \"{noun}\": pick the strand as in \"second from the right\""
+    :side_after_ordinal(ordinal, side) => "\"{ordinal} {side}\" could mean two things: write \"{ordinal} from the {side}\" to count from that side, or \"{ordinal} to the {side}\" for a direction"
     :right_to_left =>
       "write \"to the left\" for a direction, or \"from the right\" to count from that side"
     :second_move => "each move needs its own line. To turn the same strand, write \"back\", \"to the left\" or \"to the right\""
@@ -147,7 +149,7 @@ fn place_from(side: Side, number: Int, strands: StrandCount) -> Int {
 }
 
 // Refuses the ways of picking up that would be read as another strand, such as "two strands from
-// the left" and "the second right strand".
+// the left", "the second right strand" and "the second right".
 fn check_pickup(texts: [Text]) {
   first_pass = texts.find_where(word => Level.from_name(word) is not none) else return
   pickup = texts[..first_pass]
@@ -163,6 +165,10 @@ fn check_pickup(texts: [Text]) {
   side_at = from_number.find_where(word => Side.from_name(word) is not none) else return
   if from_number[side_at..].first_where(word => nouns.has(word)) is some(noun) {
     fail PhraseError.side_before_noun(from_number[side_at], noun)
+  }
+
+  if ordinals.has(from_number[0]) and from_number[1..side_at].all(word => word == ",") {
+    fail PhraseError.side_after_ordinal(from_number[0], from_number[side_at])
   }
 }
 
