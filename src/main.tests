@@ -234,6 +234,36 @@ test "the second right is refused, with wordings that work" with scenarios {
   })
 }
 
+test "two from the left is refused, with wordings that work" with scenarios {
+  (move, number) = each(
+    ("Take two from the left over two.", "two"),
+    ("Take two right over one.", "two"),
+    ("Take the first two over one.", "two"),
+    ("Take six over two.", "six"),
+  )
+
+  with_tool(() => {
+    expect refusal(6, "Take the rightmost strand over one.\n{move}")
+      == "braid: line 3: \"{number}\" could be a count, but a move takes one strand: write \"strand {number}\", or \"strand {number} from the right\" to count from that side\n"
+    expect run_moves(6, "Take strand {number} to the left over one.").exit_code == 0
+    expect run_moves(6, "Take strand {number} from the right over one.").exit_code == 0
+  })
+}
+
+test "digits, \"one\" and a number after \"strand\" each pick up one strand" with scenarios {
+  moves = """
+    2 from left over 2
+    Take strand two from the right under three.
+    Take the second strand right over one.
+    Take the third to the left under two.
+    Take one from the right over one.
+    """
+  with_tool(() => {
+    result = run_moves(6, moves)
+    expect result.exit_code == 0 and result.stderr.contains("makes 9 crossings")
+  })
+}
+
 test "the picture is printed or saved" with scenarios {
   with_tool(() => {
     printed = run_command("three")
