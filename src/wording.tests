@@ -299,6 +299,37 @@ test "an ordinal can be counted from a side, or sent to one" {
   }
 }
 
+// What can follow the number in a pick-up.
+table Way   | words: Str {
+  unsaid    | ""
+  bare      | " SIDE"
+  to        | " to the SIDE"
+  counted   | " from the SIDE"
+  with_noun | " strand from the SIDE"
+}
+
+test "a spelled number that could count strands is refused, and any other is read as its digits" (
+  strands: StrandCount,
+  pick: u8,
+  side: Side,
+  way: Way,
+) {
+  number = Int(pick) % strands + 1
+  rest = "{way.words.replace("SIDE", side.name)} over one."
+  for link in links() {
+    could_count = number > 1 and not Noun.all.any(noun => link.ends_with(noun.name))
+    expect made(strands, "{link} {spelled[number]}{rest}")
+      == if could_count { none } else { made(strands, "{link} {number}{rest}") }
+  }
+}
+
+test "a number in digits picks up one strand" {
+  (number, side) = (each(2..=11), each(Side.all))
+  expect made(12, "{number} {side.name} over 1") == (number - 1, [(number - 1 + side.step, true)])
+  meant = if side is :left { number - 1 } else { 12 - number }
+  expect made(12, "{number} from {side.name} over 1") == (meant, [(meant - side.step, true)])
+}
+
 test "the words for a direction never change which strand is picked up" {
   (number, side) = (each(2..=5), each(Side.all))
   (to, from) = (side.name, side.opposite().name)
