@@ -4,9 +4,6 @@
 - **Should "the second from the right strand" be refused?** We say yes, since it has "right" between
   the number and the word "strand", though its meaning is plain. So is any move that has a number, a
   side and then "strand" or "ribbon" before its first pass.
-- **Should "Take two from the left over two" be refused?** With "strands" it is. Without, it looks like
-  the shorthand "2 from left over 2", so it moves the second strand from the left, which may not be what
-  was meant. Refusing it would refuse that shorthand wherever the number is spelled out.
 - **Should a cycle that untangles completely still be called woven?** On three strands, "left over 2"
   three times and then "left under 2" three times twists a rope and untwists it. It gets "Every strand is
   woven in", by the agreed limit on sliding that README.md gives. Catching it takes a search that slides.

@@ -48,7 +48,7 @@ left to right. The title is optional. Each line after that is one move, and toge
 | turn around partway | `Take the leftmost strand under two and back over one.` |
 | name the strand that's crossed | `Take strand 4 over strand 2.`, or `ribbon 4 over ribbon two` |
 
-**A bare number is a count.** `over 3` and `over three strands` both pass three strands. Recipes often
+**A bare number after `over` or `under` is a count.** `over 3` and `over three strands` both pass three strands. Recipes often
 mean strand 3 by "over 3", and for that you have to write `over strand 3`.
 
 The hand heads toward a named strand, and passes it and every strand on the way, all at that level.
@@ -59,6 +59,11 @@ hand or one that doesn't exist.
 A move takes one strand, so one that picks up `strands` or `ribbons` is refused. So is one with `left`
 or `right` between the number and the word `strand` or `ribbon`. For "the second right strand", write
 `the second from the right` or `the second strand from the right`.
+
+In a pick-up, a spelled number from `two` to `twelve` has to come straight after `strand` or `ribbon`.
+"Take two from the left" could mean two strands, so it's refused: for the second one, write `Take strand
+two from the left`. `Take one from the right` works. **A number in digits in a pick-up always names one
+strand, and is never a count,** so `2 from left over 2` moves just the second strand.
 
 An ordinal can't be followed by a bare `left` or `right`, even after a comma. For "the second right",
 write `the second from the right` to count from that side, or `the second to the right` for a direction.

@@ -244,9 +244,9 @@ test "two from the left is refused, with wordings that work" with scenarios {
 
   with_tool(() => {
     expect refusal(6, "Take the rightmost strand over one.\n{move}")
-      == "braid: line 3: \"{number}\" could be a count, but a move takes one strand: write \"strand {number}\", or \"strand {number} from the right\" to count from that side\n"
+      == "braid: line 3: \"{number}\" could be a count, but a move takes one strand: to name it, put \"strand\" straight before its number, as in \"strand two from the right\"\n"
     expect run_moves(6, "Take strand {number} to the left over one.").exit_code == 0
-    expect run_moves(6, "Take strand {number} from the right over one.").exit_code == 0
+    expect run_moves(6, "Take strand two from the right over one.").exit_code == 0
   })
 }
 

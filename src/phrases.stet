@@ -8,6 +8,7 @@ pub type PhraseError =
   | no_direction
   | nothing_to_go_back_from
   | several_strands(plural: Text)
+  | may_be_count(number: Text)
   | side_before_noun(side: Text, noun: Text)
   | side_after_ordinal(ordinal: Text, side: Text)
   | right_to_left
@@ -28,6 +29,7 @@ pub fn PhraseError.message(self) -> Text {
     :nothing_to_go_back_from => "a strand can't go \"back\" before it has moved"
     :several_strands(plural) =>
       "a move takes one strand, so \"{plural}\" can't come before its first \"over\" or \"under\""
+    :may_be_count(number) => "\"{number}\" could be a count, but a move takes one strand: to name it, put \"strand\" straight before its number, as in \"strand two from the right\""
     :side_before_noun(side, noun) => "\"{side}\" can't come between the number and \"{noun}\": pick the strand as in \"second from the right\""
     :side_after_ordinal(ordinal, side) => "\"{ordinal} {side}\" could mean two things: write \"{ordinal} from the {side}\" to count from that side, or \"{ordinal} to the {side}\" for a direction"
     :right_to_left =>
@@ -148,8 +150,8 @@ fn place_from(side: Side, number: Int, strands: StrandCount) -> Int {
   if side is :left { number - 1 } else { strands - number }
 }
 
-// Refuses the ways of picking up that would be read as another strand, such as "two strands from
-// the left", "the second right strand" and "the second right".
+// Refuses the ways of picking up that would be read as another strand, such as "two from the left",
+// "the second right strand" and "the second right".
 fn check_pickup(texts: [Text]) {
   first_pass = texts.find_where(word => Level.from_name(word) is not none) else return
   pickup = texts[..first_pass]
@@ -159,6 +161,12 @@ fn check_pickup(texts: [Text]) {
 
   // "From left to right" picks the same strand whether it's a direction or the side to count from.
   if pickup.join(" ").contains("from right to left") { fail PhraseError.right_to_left }
+
+  // "One" picks the same strand whether it's a count or a place.
+  for at, word in pickup {
+    follows_noun = at > 0 and nouns.has(pickup[at - 1])
+    if cardinals[1..].has(word) and not follows_noun { fail PhraseError.may_be_count(word) }
+  }
 
   number_at = pickup.find_where(word => strand_number(word) is not none) else return
   from_number = pickup[number_at..]

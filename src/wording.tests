@@ -222,7 +222,7 @@ test "a move may go on speaking of the strand in hand" {
 // accepted.
 fn word_orders(number: Str, side: Str, noun: Str) -> List<(Text, Bool)> {
   [
-    ("the {number} {noun} from the {side}", true),
+    ("the {number} {noun} from the {side}", not spelled[2..].has(Text(number))),
     ("{noun} {number} from the {side}", true),
     ("the {number} {side} {noun}", false),
     ("the {number} {side}most {noun}", false),
@@ -356,8 +356,9 @@ test "a strand that's counted from a side heads away from it, on any number of s
   for number in 1..=strands {
     meant = if side is :left { number - 1 } else { strands - number }
     (ahead, behind) = if side is :left { (meant + 1, meant - 1) } else { (meant - 1, meant + 1) }
-    for written in [Text(nth[number - 1]), Text(spelled[number]), "{number}"] {
-      pickup = "Take the {written} strand from the {side.name}"
+    in_words = if number == 1 { "the one strand" } else { "strand {spelled[number]}" }
+    for written in ["the {nth[number - 1]} strand", in_words, "the {number} strand"] {
+      pickup = "Take {written} from the {side.name}"
       expect made(strands, "{pickup} under one.")
         == if number < strands { (meant, [(ahead, false)]) } else { none }
       expect made(strands, "{pickup} to the {side.name} over one.")
