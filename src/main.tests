@@ -353,6 +353,20 @@ test "--cycles sets the length of the plait, and leaves the report alone" with s
   })
 }
 
+test "--cycles goes up to 1,000" with scenarios {
+  with_tool(() => {
+    for cycles in ["1001", "1000000000", "99999999999999999999"] {
+      result = run_command("three -o p.svg --cycles {cycles}")
+      expect result.exit_code == 2 and read_file("p.svg") is none
+      expect result.stderr == "braid: --cycles must be 1 to 1000 (see --help)\n"
+    }
+
+    result = run_command("three -o p.svg --cycles 1000")
+    expect result.exit_code == 0 and result.stderr.contains("3 strands")
+    expect read_file("p.svg") is some(svg) and svg.contains(">1,000</text>")
+  })
+}
+
 test "a title can't add markup" with scenarios {
   with_tool(() => {
     svg = run_command("-", input: "title: <b>&\n" + three).stdout
