@@ -92,6 +92,10 @@ fn run(options: Options) {
     if out is some(path) { has_nothing_to_lose(path) }
   }
 
+  claim before Plait.of(_, length) {
+    if length is some(cycles) { cycles <= 1000 }
+  }
+
   claim before sheet.draw(drawn, shown) { is_worked_out(drawn, shown, options.cycles) }
   claim before report.facts(told, shown) { is_worked_out(told, shown, options.cycles) }
   claim before report.warnings(told, shown) { is_worked_out(told, shown, options.cycles) }
