@@ -9,8 +9,6 @@
   woven in", by the agreed limit on sliding that README.md gives. Catching it takes a search that slides.
 - **Should the main weave be called loose when it lies above the rest?** The spec says that strands which
   always lie above are loose. We name the strands beneath it instead, since those are the ones that fall out.
-- **Should `--cycles` have a limit?** We set none, since the spec gives none. 100,000 cycles of the
-  everyday plait take 800 MB, so a few more zeros would use up the memory in place of being refused.
 
 ## Rules that must always hold
 1. The strand that I name is the one that moves, and it goes over and under exactly the strands that
@@ -49,4 +47,4 @@
 - `--out /dev/stdout` is a link like any other, so it's refused if standard output is an ordinary file
   that already holds something other than a picture.
 - A run that fails leaves an earlier picture as it was.
-- Nothing limits the moves or the cycles. The SVG is built in memory, which takes about 4 KB a crossing.
+- Nothing limits the moves in a cycle. The SVG is built in memory, which takes about 4 KB a crossing.

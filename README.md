@@ -13,8 +13,8 @@ That saves the picture, and reports on standard error:
     Every strand is woven in.
 
 Without `-o` the SVG is printed, and `-` reads the pattern from standard input. The plait shows whole
-color repeats, unless you ask for a length, as with `--cycles 4`. examples/ has more patterns, and
-examples/loose.braid is one that falls apart.
+color repeats, unless you ask for a length from 1 to 1,000 cycles, as with `--cycles 4`. examples/ has
+more patterns, and examples/loose.braid is one that falls apart.
 
 `-o`, or `--out`, replaces an existing ordinary file only if it's empty or begins with `<svg`, as this
 program's pictures do. Any other is left as it was, even through a link, and so is one that can't be

@@ -2,7 +2,7 @@ import cli
 import io
 import system
 import ./pattern
-import ./plait { Cycles, Plait }
+import ./plait { Cycles, Plait, max_cycles }
 import ./report
 import ./sheet
 
@@ -92,10 +92,6 @@ fn run(options: Options) {
     if out is some(path) { has_nothing_to_lose(path) }
   }
 
-  claim before Plait.of(_, length) {
-    if length is some(cycles) { cycles <= 1000 }
-  }
-
   claim before sheet.draw(drawn, shown) { is_worked_out(drawn, shown, options.cycles) }
   claim before report.facts(told, shown) { is_worked_out(told, shown, options.cycles) }
   claim before report.warnings(told, shown) { is_worked_out(told, shown, options.cycles) }
@@ -114,7 +110,15 @@ fn run(options: Options) {
 }
 
 fn main() -> u8 {
-  options = cli.read<Options>("braid") catch e { return cli.report(e) }
+  options = cli.read<Options>("braid") catch e {
+    // cli leaves out the limit for a number that's too long to be an Int.
+    if e.reason is :invalid and "{e.name}" == "--cycles" {
+      return cli.report(cli.invalid("braid", "--cycles must be 1 to {max_cycles}"))
+    }
+
+    return cli.report(e)
+  }
+
   run(options) catch failure {
     return io.report(failure.trouble.exit_code, "braid: {system.unquoted_line(failure.message)}")
   }

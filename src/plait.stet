@@ -7,7 +7,8 @@ import ./pattern { Pattern }
 import ./repeat { is_back }
 import ./tidying { has_no_undoing, tidies_to }
 
-pub type Cycles = Int where it >= 1, "has to be at least 1"
+pub const max_cycles = 1000
+pub type Cycles = Int where 1 <= it <= max_cycles
 
 // `rows` holds the crossings of `cycles` cycles, canceled and packed.
 pub data Plait { color_repeat: Int, steady: Steady, weave: Weave, cycles: Int, rows: List<Row> }

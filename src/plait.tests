@@ -61,5 +61,6 @@ test "crossings cancel and pack from one cycle into the next" {
 }
 
 test "a cycle that cancels altogether draws straight ribbons, however often it's made" {
-  expect Plait.of(pattern_of(3, [true, false, true], word([1, -1])), Int.max_value()).rows == []
+  expect Plait.of(pattern_of(3, [true, false, true], word([1, -1])), max_cycles).rows == []
+  expect rows_of(word([1, -1]), Int.max_value()) == []
 }

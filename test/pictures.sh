@@ -24,6 +24,10 @@ check_pattern "$examples/round.braid" '2 cycles' "$woven"
 check_pattern "$examples/chevron.braid" '6 cycles' "$woven"
 check_pattern "$examples/loose.braid" '3 cycles' 'Loose: strand 1 (crimson) always lies above the rest.'
 
+# The most cycles that can be asked for.
+"$PROGRAM" "$examples/chevron.braid" --cycles 1000 -o plait.svg 2> report
+check_xml plait.svg
+
 # Titles that are empty, or have characters that XML forbids.
 for title in '' '<\001&"]]>'; do
   printf "title: $title\ncolors: red, gold, teal\nleft over 1\nright over 1\n" > odd.braid
