@@ -1,14 +1,7 @@
 # Notes
 
 ## Open questions
-- **Should "the second from the right strand" be refused?** We say yes, since it has "right" between
-  the number and the word "strand", though its meaning is plain. So is any move that has a number, a
-  side and then "strand" or "ribbon" before its first pass.
-- **Should a cycle that untangles completely still be called woven?** On three strands, "left over 2"
-  three times and then "left under 2" three times twists a rope and untwists it. It gets "Every strand is
-  woven in", by the agreed limit on sliding that README.md gives. Catching it takes a search that slides.
-- **Should the main weave be called loose when it lies above the rest?** The spec says that strands which
-  always lie above are loose. We name the strands beneath it instead, since those are the ones that fall out.
+None.
 
 ## Rules that must always hold
 1. The strand that I name is the one that moves, and it goes over and under exactly the strands that
@@ -25,6 +18,8 @@
    does.
 
 ## Other rules
+- "The second from the right strand" is refused, though its meaning is plain, since it has "right"
+  between the number and "strand".
 - "Over strands 2" is refused, since it could be a slip for "strand 2" or for "2 strands".
 - Two crossings undo each other even if something unrelated happens between them, as long as nothing
   touched either strand. That holds from one cycle into the next too.

@@ -26,7 +26,9 @@ that it won't overwrite, and 3 if the picture can't be written. A loose plait is
 with 0.
 
 The search for loose strands has one limit: a strand that only comes free by sliding past a crossing
-of two others is reported as woven in.
+of two others is reported as woven in. That can hide a plait that untangles completely. On three
+strands, `left over 2` three times and then `left under 2` three times twists a rope and untwists it,
+but the report says "Every strand is woven in."
 
 ## Writing a pattern
 
