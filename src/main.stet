@@ -50,7 +50,7 @@ fn refuse_to_overwrite(path: Path) {
   if start != picture_start.bytes {
     fail Failure {
       trouble: :bad_input,
-      message: "--out won't overwrite a file that isn't a picture",
+      message: "--out won't overwrite a file that doesn't begin with <svg",
     }
   }
 }

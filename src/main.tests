@@ -376,7 +376,7 @@ test "a title can't add markup" with scenarios {
 
 const not_overwritten = CommandResult {
   exit_code: 2,
-  stderr: "braid: --out won't overwrite a file that isn't a picture\n",
+  stderr: "braid: --out won't overwrite a file that doesn't begin with <svg\n",
 }
 
 test "neither the pattern nor an earlier picture is lost to a mistake" with scenarios {

@@ -46,7 +46,7 @@ for out in three linked twin; do
     '"$PROGRAM" another -o /dev/stdout >> "$1"'
   do
     expect_exit 2 sh -c "$route" sh "$out"
-    expect_text err "won't overwrite a file that isn't a picture"
+    expect_text err "won't overwrite a file that doesn't begin with <svg"
     cmp original "$out"
   done
 done
