@@ -1,7 +1,9 @@
 # Notes
 
 ## Open questions
-None.
+- **Should the crossings in a plait have a limit, as well as its cycles?** We set none, since none was
+  asked for. 1,000 cycles of the everyday plait take 13 MB, but 1,000 of a cycle with 909 crossings take
+  4.6 GB, and give a file of 1.6 GB.
 
 ## Rules that must always hold
 1. The strand that I name is the one that moves, and it goes over and under exactly the strands that

@@ -50,8 +50,8 @@ left to right. The title is optional. Each line after that is one move, and toge
 | turn around partway | `Take the leftmost strand under two and back over one.` |
 | name the strand that's crossed | `Take strand 4 over strand 2.`, or `ribbon 4 over ribbon two` |
 
-**A bare number after `over` or `under` is a count.** `over 3` and `over three strands` both pass three strands. Recipes often
-mean strand 3 by "over 3", and for that you have to write `over strand 3`.
+**A bare number after `over` or `under` is a count.** `over 3` and `over three strands` both pass three
+strands. Recipes often mean strand 3 by "over 3", and for that you have to write `over strand 3`.
 
 The hand heads toward a named strand, and passes it and every strand on the way, all at that level.
 You needn't give a direction, and a count that follows carries on the same way unless it's turned.
