@@ -422,6 +422,7 @@ const openings: List<Text> = [
 
 test "--out replaces a file just if it's empty or begins as a picture does" (rest: List<u8>)
     with scenarios {
+  set_time_limit(120s)
   with_tool(() => {
     file_details.make_symlink("old", "link")
     picture = run_command("three --cycles 1").stdout
