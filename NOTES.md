@@ -1,23 +1,28 @@
 # Notes
 
 ## Open questions
-- **Should the crossings in a plait have a limit, as well as its cycles?** We set none, since none was
-  asked for. 1,000 cycles of the everyday plait take 13 MB, but 1,000 of a cycle with 909 crossings take
-  4.6 GB, and give a file of 1.6 GB.
+- **Should the default length shrink to fit the limit on crossings?** It doesn't. A plait whose whole
+  color repeat would pass 50,000 crossings is refused, and `--cycles` can still draw fewer cycles of it.
 
 ## Rules that must always hold
 1. The strand that I name is the one that moves, and it goes over and under exactly the strands that
    I said.
 2. Only crossings that undo each other are canceled, and no such pair is left.
 3. Packing the crossings never changes which strand lies on top.
-4. The color repeat is the exact smallest number of cycles.
+4. The color repeat is the exact smallest number of cycles that bring back the order in which the
+   set-up leaves the colors.
 5. Groups that never cross, and strands that always lie above the rest, are reported as loose, and a
-   plait that holds together isn't.
+   plait that holds together isn't. Only the cycle weaves a strand in.
 6. The picture shows on top the ribbon that is on top.
 7. Every move in the forms that README.md gives is either read as described there or refused. None is
    drawn as some other move.
 8. `--out` never changes an existing file that has anything in it, unless that file begins as a picture
    does.
+9. The plait is the braid that my hands make from the set-up, the cycles and the finish, with no undoing
+   pair left, even at a join.
+10. A run gives the same plait and report as its moves written out in full.
+11. The right ribbon is called loose, wherever the set-up moved it.
+12. No picture is written of a plait that has more than 50,000 crossings before canceling.
 
 ## Other rules
 - "The second from the right strand" is refused, though its meaning is plain, since it has "right"
@@ -37,11 +42,15 @@
 - Step pictures show each move as the hand makes it, with nothing canceled. Their captions are the
   program's own wording of the move, to show how it was understood.
 - Without `--cycles`, the plait has the fewest whole color repeats that give it 18 rows of crossings,
-  not counting those that cancel between cycles.
+  not counting the set-up, the finish or those that cancel between cycles.
 - Each crossing is packed as high as it can go, so of two separate groups, the one with fewer
   crossings finishes early and hangs straight.
 - A see-through color is refused, since it would hide which ribbon is on top.
 - `--out /dev/stdout` is a link like any other, so it's refused if standard output is an ordinary file
   that already holds something other than a picture.
-- A run that fails leaves an earlier picture as it was.
-- Nothing limits the moves in a cycle. The SVG is built in memory, which takes about 4 KB a crossing.
+- A command that fails leaves an earlier picture as it was.
+- The SVG is built in memory, which takes about 4 KB a crossing.
+- `end` takes no full stop, though a move may.
+- `title:` may stand anywhere, even in a part or a run.
+- For moves above the first heading, the line at fault is the first of them. For a heading or a run
+  inside a run, it's the inner line. Each message gives the other line too.
