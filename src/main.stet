@@ -82,10 +82,10 @@ spec fn has_nothing_to_lose(path: Path) -> Bool {
 
 fn run(options: Options) {
   // The only file that's written is the one that --out names, and only for a pattern with no
-  // mistake.
+  // mistake, whose plait isn't too long.
   claim never uses files except [files.read, io.save_or_print]
   claim before io.save_or_print(path, _) {
-    path == options.out?.path() and parse_pattern returned _
+    path == options.out?.path() and parse_pattern returned _ and Plait.of returned _
   }
 
   claim before io.save_or_print(out, _) {
@@ -101,7 +101,10 @@ fn run(options: Options) {
   }
 
   wanted = parse_pattern(contents)
-  plait = Plait.of(wanted, options.cycles)
+  plait = Plait.of(wanted, options.cycles) catch too_long {
+    fail Failure { trouble: :bad_pattern, message: too_long.message() }
+  }
+
   write_picture(options.out?.path(), sheet.draw(wanted, plait)) catch io.Error(e) {
     fail Failure { trouble: :lost_output, message: "{e}" }
   }

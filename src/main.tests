@@ -367,6 +367,19 @@ test "--cycles goes up to 1,000" with scenarios {
   })
 }
 
+test "a plait of more than 50,000 crossings is refused, and no picture is written" with scenarios {
+  out = each("", "-o p.svg")
+  with_tool(() => {
+    expect run_command("- --cycles 1000 {out}", input: three + "left over 1\n".repeat(49))
+      == CommandResult {
+        exit_code: 1,
+        stderr: "braid: with 1,000 cycles, the plait would have 51,000 crossings before canceling, but the limit is 50,000\n",
+      }
+
+    expect read_file("p.svg") is none
+  })
+}
+
 test "a title can't add markup" with scenarios {
   with_tool(() => {
     svg = run_command("-", input: "title: <b>&\n" + three).stdout

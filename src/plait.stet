@@ -13,6 +13,20 @@ pub type Cycles = Int where 1 <= it <= max_cycles
 // `rows` holds the crossings of `cycles` cycles, canceled and packed.
 pub data Plait { color_repeat: Int, steady: Steady, weave: Weave, cycles: Int, rows: List<Row> }
 
+const max_crossings = 50_000
+
+// With this many cycles, the hands would make more crossings than a plait may have.
+pub data TooLong { cycles: Int, crossings: Int }
+
+pub fn TooLong.message(self) -> Text {
+  "with {@cycles.with_noun("cycle")}, the plait would have {@crossings.with_commas()} crossings before canceling, but the limit is {max_crossings.with_commas()}"
+}
+
+fn refuse_if_too_long(pattern: Pattern, cycles: Int) {
+  made = pattern.cycle().size * cycles
+  if made > max_crossings { fail TooLong { cycles, crossings: made } }
+}
+
 // A shorter plait doesn't give a feel for its pattern.
 const min_rows = 18
 
@@ -84,25 +98,38 @@ fn color_numbers(pattern: Pattern) -> List<Int> {
 }
 
 pub fn Plait.of(pattern: Pattern, wanted_cycles: Cycles? = none) -> Plait {
-  claim shows(result.rows, pattern.cycle(), result.cycles)
-  claim result.steady.describes(pattern.cycle())
-  claim result.weave.describes(pattern.strands(), result.steady)
-  claim result.color_repeat >= 1 and every cycles in 1..=result.color_repeat {
-    is_back(color_numbers(pattern), pattern.cycle(), cycles) == (cycles == result.color_repeat)
+  claim if succeeds { shows(result.rows, pattern.cycle(), result.cycles) }
+  claim if succeeds { result.steady.describes(pattern.cycle()) }
+  claim if succeeds { result.weave.describes(pattern.strands(), result.steady) }
+  claim if succeeds {
+    result.color_repeat >= 1 and every cycles in 1..=result.color_repeat {
+      is_back(color_numbers(pattern), pattern.cycle(), cycles) == (cycles == result.color_repeat)
+    }
   }
 
+  claim if succeeds {
+    if wanted_cycles is some(wanted) {
+      result.cycles == wanted
+    } else {
+      result.cycles >= 1 and result.cycles % result.color_repeat == 0
+    }
+  }
+
+  claim if succeeds { repeated(pattern.cycle(), result.cycles).size <= 50_000 }
   claim if wanted_cycles is some(wanted) {
-    result.cycles == wanted
-  } else {
-    result.cycles >= 1 and result.cycles % result.color_repeat == 0
+    succeeds == (repeated(pattern.cycle(), wanted).size <= 50_000)
   }
 
   claim terminates
 
+  // The default length takes work to find, so each step toward it is checked before the next.
+  refuse_if_too_long(pattern, wanted_cycles else 1)
   cycle = pattern.cycle()
   color_repeat = repeat.smallest_repeat(color_numbers(pattern), cycle)
+  refuse_if_too_long(pattern, wanted_cycles else color_repeat)
   steady = cancel.steady_cycle(cycle)
   cycles = wanted_cycles else cycles_to_draw(steady, color_repeat)
+  refuse_if_too_long(pattern, cycles)
   Plait {
     color_repeat,
     steady,

@@ -64,3 +64,21 @@ test "a cycle that cancels altogether draws straight ribbons, however often it's
   expect Plait.of(pattern_of(3, [true, false, true], word([1, -1])), max_cycles).rows == []
   expect rows_of(word([1, -1]), Int.max_value()) == []
 }
+
+test "a plait may have 50,000 crossings before canceling, and no more" {
+  three = [true, false, true]
+  expect Plait.of(pattern_of(3, three, times(word([1, -2]), 25)), 1000).rows.size == 50_000
+  expect Plait.of(pattern_of(3, three, times(word([1, -1]), 25) + word([2])), 981) fails TooLong {
+    cycles: 981,
+    crossings: 50_031,
+  }
+}
+
+test "the default length is held to the limit, and isn't shortened to fit" {
+  // Each cycle leaves one crossing, so it takes 18 of them to make 18 rows.
+  padded = pattern_of(3, [true, true, true], times(word([1, -1]), 1389) + word([2]))
+  expect Plait.of(padded) fails TooLong { cycles: 18, crossings: 50_022 }
+  expect Plait.of(padded, 17).rows.size == 17
+  expect Plait.of(pattern_of(3, [true, true, true], times(word([1, -1]), 1388) + word([2]))).cycles
+    == 18
+}

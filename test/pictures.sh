@@ -34,10 +34,25 @@ for title in '' '<\001&"]]>'; do
   check_pattern odd.braid '3 cycles' "$woven"
 done
 
-# The most strands and the longest repeat, with a cycle of 303 moves.
-echo 'colors: red, blue, gold, teal, navy, plum, tan, pink, gray, lime, black, white' > long.braid
-for _ in $(seq 101); do
-  printf 'left over 2\nstrand 4 to the right under 3\nright over 4\n'
-done >> long.braid
+# Takes a pattern that's too long. It has to be refused promptly, with no picture.
+check_too_long() {
+  code=0
+  timeout 20 "$PROGRAM" "$1" -o refused.svg 2> report || code=$?
+  [ "$code" = 1 ] && grep -qF '50,000' report && [ ! -e refused.svg ] ||
+    { echo "$1: exit code $code: $(cat report)"; exit 1; }
+}
+
+# The most strands and the longest repeat, with a cycle of nine crossings made $1 times over.
+write_long() {
+  echo 'colors: red, blue, gold, teal, navy, plum, tan, pink, gray, lime, black, white'
+  for _ in $(seq "$1"); do
+    printf 'left over 2\nstrand 4 to the right under 3\nright over 4\n'
+  done
+}
+
+write_long 91 > long.braid  # This makes 49,140 crossings.
 check_pattern long.braid '60 cycles' \
   'Loose: 3 groups never cross each other: strands 1, 2 and 3; strands 4, 5, 6 and 7; strands 8, 9, 10, 11 and 12.'
+
+write_long 101 > long.braid  # This makes 54,540.
+check_too_long long.braid
