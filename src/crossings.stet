@@ -85,6 +85,19 @@ pub spec fn repeated(cycle: [Crossing], cycles: Int) -> [Crossing] {
   if cycles <= 0 { [] } else { repeated(cycle, cycles - 1) + cycle }
 }
 
+pub fn repeat(crossings: [Crossing], times: Int) -> List<Crossing> {
+  claim result == repeated(crossings, times)
+
+  var made = List<Crossing>()
+  for done in 0..times {
+    invariant made == repeated(crossings, done)
+
+    made.extend(crossings)
+  }
+
+  made
+}
+
 // The strands from left to right, before any crossing.
 pub fn starting_order(strands: StrandCount) -> List<Int> { List.filled_by(strands, place => place) }
 

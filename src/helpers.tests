@@ -49,3 +49,8 @@ pub fn pattern_of(strands: StrandCount, is_dark: [Bool], cycle: [Crossing]) -> P
 
   pattern.parse("colors: {colors.join(", ")}\n{moves.join("\n")}")
 }
+
+pub fn complaint(source: Str) -> Text {
+  _ = pattern.parse(source) catch e { return e.explain() }
+  "accepted"
+}

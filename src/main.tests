@@ -264,6 +264,35 @@ test "digits, \"one\" and a number after \"strand\" each pick up one strand" wit
   })
 }
 
+test "the report counts a run's moves as often as they're made" with scenarios {
+  moves = """
+    3 times:
+      Take the leftmost strand over one.
+      Take the rightmost strand over one.
+    end
+    Two times:
+      Take the leftmost strand over two.
+    End
+    """
+  with_tool(() => {
+    result = run_moves(3, moves)
+    expect result.exit_code == 0
+      and result.stderr.lines()[..2] == [
+        "One cycle is 8 moves on 3 strands, and makes 10 crossings.",
+        "The colors repeat after 3 cycles.",
+      ]
+  })
+}
+
+test "a run that's left open, or that holds another, is refused" with scenarios {
+  (left, right) = ("Take the leftmost strand over one.", "Take the rightmost strand over one.")
+  with_tool(() => {
+    expect refusal(3, "{left}\n4 times:\n{right}").starts_with("braid: line 3: ")
+    expect refusal(3, "2 times:\n{left}\n3 times:\n{right}\nend\nend")
+      .starts_with("braid: line 4: ")
+  })
+}
+
 test "the picture is printed or saved" with scenarios {
   with_tool(() => {
     printed = run_command("three")

@@ -3,6 +3,7 @@ import colors { Color }
 import unicode
 import ./crossings { Crossing, StrandCount, max_strands, min_strands }
 import ./moves { Move, OffTheEdge }
+import ./outline { Outline }
 import ./phrases { PhraseError }
 
 // `name` is the color as the teacher wrote it.
@@ -16,12 +17,28 @@ spec fn Step.is_sound(self, strands: Int) -> Bool {
   @move.is_made_by(@crossings) and every crossing in @crossings { crossing.gap + 1 < strands }
 }
 
-pub data Pattern { title: Text?, ribbons: Ribbons, steps: List<Step> }
+// Moves that are made in order, `times` times in all. That's more than once just for a run.
+pub data Passage { steps: List<Step>, times: Int }
+
+pub fn Passage.once(self) -> List<Crossing> { @steps.flat_map(step => step.crossings) }
+
+pub data Part { passages: List<Passage> = [] }
+
+// Every crossing that the hands make.
+pub fn Part.crossings(self) -> List<Crossing> {
+  @passages.flat_map(passage => crossings.repeat(passage.once(), passage.times))
+}
+
+pub fn Part.move_count(self) -> Int { @passages.sum(passage => passage.steps.size * passage.times) }
+
+// This doesn't list them, since a short pattern's runs can make far more than a plait may have.
+pub fn Part.crossing_count(self) -> Int {
+  @passages.sum(passage => passage.steps.sum(step => step.crossings.size) * passage.times)
+}
+
+pub data Pattern { title: Text?, ribbons: Ribbons, cycle: Part }
 
 pub fn Pattern.strands(self) -> StrandCount { @ribbons.size }
-
-// Every crossing that the hands make in one cycle.
-pub fn Pattern.cycle(self) -> List<Crossing> { @steps.flat_map(step => step.crossings) }
 
 // A mistake with no line is about the pattern as a whole.
 pub data Mistake { line: Int?, message: Text }
@@ -90,25 +107,44 @@ fn parse_step(phrase: Str, strands: StrandCount, line: Int) -> Step {
 
 pub fn parse(source: Str) -> Pattern {
   claim if succeeds {
-    every step in result.steps { step.is_sound(result.strands()) }
+    every passage in result.cycle.passages {
+      every step in passage.steps { step.is_sound(result.strands()) }
+    }
   }
 
-  var title: Text? = none, ribbons: Ribbons? = none, steps = List<Step>()
+  var title: Text? = none, ribbons: Ribbons? = none, outline = Outline()
   for index, untrimmed in source.lines() {
     line = index + 1
     text = unicode.trim(untrimmed)
     if text.is_empty() or text.starts_with("#") { continue }
 
-    (label, some(value)) = text.cut(':') else {
-      known = ribbons else fail Mistake { line, message: no_colors }
-      steps.push(parse_step(text, known.size, line))
+    if text.equals_no_case_ascii("end") {
+      outline.end_run(line)
       continue
     }
 
-    match label.trim().lower_ascii() {
+    (label, some(value)) = text.cut(':') else {
+      known = ribbons else fail Mistake { line, message: no_colors }
+      outline.add_move(parse_step(text, known.size, line))
+      continue
+    }
+
+    name = label.trim().lower_ascii()
+    match name {
       "title" if title is none => title = unicode.trim(value)
       "colors" if ribbons is none => ribbons = parse_ribbons(value, line)
       "title" | "colors" => fail Mistake { line, message: "\"{label}:\" is given twice" }
+      _ if name.words().last() == "times" => {
+        if ribbons is none { fail Mistake { line, message: no_colors } }
+        if not value.is_empty() {
+          fail Mistake {
+            line,
+            message: "\"{label}:\" stands alone, with its moves on the lines below",
+          }
+        }
+
+        outline.open_run(name.trim_suffix("times").trim(), line)
+      }
       else => fail Mistake {
         line,
         message: "expected \"title:\" or \"colors:\", but found \"{label}:\"",
@@ -117,11 +153,7 @@ pub fn parse(source: Str) -> Pattern {
   }
 
   known = ribbons else fail Mistake { line: none, message: no_colors }
-  if steps.is_empty() {
-    fail Mistake { line: none, message: "the pattern has no moves" }
-  }
-
-  Pattern { title, ribbons: known, steps }
+  Pattern { title, ribbons: known, cycle: outline.close() }
 }
 
 const no_colors = "the ribbons come before the moves, on a line such as \"colors: red, gold, teal\""

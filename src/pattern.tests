@@ -1,3 +1,5 @@
+import ./helpers { complaint }
+
 const sample = """
   # The one that everyone learns first.
   Title: Plait: three strands
@@ -7,17 +9,13 @@ const sample = """
   right over one
   """
 
-fn complaint(source: Str) -> Text {
-  _ = parse(source) catch e { return e.explain() }
-  "accepted"
-}
-
 test "a pattern has a title, ribbons and moves" {
   pattern = parse(each(sample, "\u{feff}" + sample.replace("\n", "\r\n")))
   expect pattern.title == "Plait: three strands"
   expect pattern.ribbons.map(ribbon => ribbon.name) == ["red", "Light Blue", "#f00"]
   expect pattern.ribbons[0].color == pattern.ribbons[2].color
-  expect pattern.cycle() == [Crossing { gap: 0, top: :left }, Crossing { gap: 1, top: :right }]
+  expect pattern.cycle.crossings()
+    == [Crossing { gap: 0, top: :left }, Crossing { gap: 1, top: :right }]
 }
 
 test "a color code may have commas of its own" {

@@ -133,7 +133,7 @@ fn Words.named_strand(edit self) -> Int? {
 
 fn position_in(names: [Text], word: Str) -> Int? { try names.find_where(name => name == word) + 1 }
 
-fn cardinal(word: Str) -> Int? { word.parse_digits(10) else position_in(cardinals, word) }
+pub fn cardinal(word: Str) -> Int? { word.parse_digits(10) else position_in(cardinals, word) }
 
 fn strand_number(word: Str) -> Int? { cardinal(word) else position_in(ordinals, word) }
 

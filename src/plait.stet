@@ -23,7 +23,7 @@ pub fn TooLong.message(self) -> Text {
 }
 
 fn refuse_if_too_long(pattern: Pattern, cycles: Int) {
-  made = pattern.cycle().size * cycles
+  made = pattern.cycle.crossing_count() * cycles
   if made > max_crossings { fail TooLong { cycles, crossings: made } }
 }
 
@@ -47,13 +47,7 @@ fn rows_of(cycle: [Crossing], cycles: Int) -> List<Row> {
     return []
   }
 
-  var made = List<Crossing>()
-  for done in 0..cycles {
-    invariant made == repeated(once, done)
-
-    made.extend(once)
-  }
-
+  made = crossings.repeat(once, cycles)
   kept = cancel.cancel(made)
   rows = pack.pack(kept)
   proof tidying.goes_on(repeated(cycle, cycles), made, kept)
@@ -98,12 +92,13 @@ fn color_numbers(pattern: Pattern) -> List<Int> {
 }
 
 pub fn Plait.of(pattern: Pattern, wanted_cycles: Cycles? = none) -> Plait {
-  claim if succeeds { shows(result.rows, pattern.cycle(), result.cycles) }
-  claim if succeeds { result.steady.describes(pattern.cycle()) }
+  claim if succeeds { shows(result.rows, pattern.cycle.crossings(), result.cycles) }
+  claim if succeeds { result.steady.describes(pattern.cycle.crossings()) }
   claim if succeeds { result.weave.describes(pattern.strands(), result.steady) }
   claim if succeeds {
     result.color_repeat >= 1 and every cycles in 1..=result.color_repeat {
-      is_back(color_numbers(pattern), pattern.cycle(), cycles) == (cycles == result.color_repeat)
+      is_back(color_numbers(pattern), pattern.cycle.crossings(), cycles)
+        == (cycles == result.color_repeat)
     }
   }
 
@@ -115,16 +110,19 @@ pub fn Plait.of(pattern: Pattern, wanted_cycles: Cycles? = none) -> Plait {
     }
   }
 
-  claim if succeeds { repeated(pattern.cycle(), result.cycles).size <= 50_000 }
+  claim if succeeds {
+    repeated(pattern.cycle.crossings(), result.cycles).size <= 50_000
+  }
+
   claim if wanted_cycles is some(wanted) {
-    succeeds == (repeated(pattern.cycle(), wanted).size <= 50_000)
+    succeeds == (repeated(pattern.cycle.crossings(), wanted).size <= 50_000)
   }
 
   claim terminates
 
   // The default length takes work to find, so each step toward it is checked before the next.
   refuse_if_too_long(pattern, wanted_cycles else 1)
-  cycle = pattern.cycle()
+  cycle = pattern.cycle.crossings()
   color_repeat = repeat.smallest_repeat(color_numbers(pattern), cycle)
   refuse_if_too_long(pattern, wanted_cycles else color_repeat)
   steady = cancel.steady_cycle(cycle)

@@ -4,8 +4,8 @@ import ./pattern { Pattern }
 import ./plait { Plait }
 
 pub fn facts(pattern: Pattern, plait: Plait) -> List<Text> {
-  moves = pattern.steps.size.with_noun("move", "moves")
-  made = pattern.cycle().size
+  moves = pattern.cycle.move_count().with_noun("move", "moves")
+  made = pattern.cycle.crossing_count()
   var lines: List<Text> = [
     "One cycle is {moves} on {pattern.strands()} strands, and makes {made.with_noun("crossing", "crossings")}.",
   ]

@@ -6,7 +6,7 @@ import ./crossings { reorder, starting_order }
 import ./curves { lane_width }
 import ./figure { Figure, Strand, pixels }
 import ./pack
-import ./pattern { Pattern }
+import ./pattern { Pattern, Step }
 import ./phrases
 import ./plait { Plait }
 import ./report
@@ -82,28 +82,32 @@ fn plait_panel(pattern: Pattern, plait: Plait) -> Figure {
   column([heading, drawing], 12.0)
 }
 
-// A picture of each move as the hand makes it, so nothing is canceled. Each starts with the ribbons
-// where the last one left them.
-fn step_pictures(pattern: Pattern) -> List<Figure> {
+// A picture of a move as the hand makes it, so nothing is canceled. `order` is how the ribbons lie.
+fn step_picture(pattern: Pattern, step: Step, number: Int, order: [Int]) -> Figure {
   width = max(F64(pattern.strands()) * lane_width, 190.0)
-  var pictures = List<Figure>(), order = starting_order(pattern.strands())
-  for at, step in pattern.steps {
-    in_hand = order[step.move.start]
-    strands = order.map(
-      strand => strand_of(pattern, strand, if strand == in_hand { :arrow } else { :plain })
-    )
-    pictures.push(
-      column(
-        [
-          paragraph("Step {at + 1}", :heading, width),
-          figure.braid(strands, pack.pack(step.crossings)),
-          paragraph(phrases.describe(step.move, pattern.strands()), :body, width),
-        ],
-        12.0,
-      )
-    )
+  in_hand = order[step.move.start]
+  strands =
+    order.map(strand => strand_of(pattern, strand, if strand == in_hand { :arrow } else { :plain }))
+  column(
+    [
+      paragraph("Step {number}", :heading, width),
+      figure.braid(strands, pack.pack(step.crossings)),
+      paragraph(phrases.describe(step.move, pattern.strands()), :body, width),
+    ],
+    12.0,
+  )
+}
 
-    reorder(edit order, step.crossings)
+// Each picture starts with the ribbons where the hands left them. A run is pictured as first made.
+fn step_pictures(pattern: Pattern) -> List<Figure> {
+  var pictures = List<Figure>(), order = starting_order(pattern.strands())
+  for passage in pattern.cycle.passages {
+    for step in passage.steps {
+      pictures.push(step_picture(pattern, step, pictures.size + 1, order))
+      reorder(edit order, step.crossings)
+    }
+
+    reorder(edit order, crossings.repeat(passage.once(), passage.times - 1))
   }
 
   pictures

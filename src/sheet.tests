@@ -21,6 +21,13 @@ test "each step starts where the last one ended, and is captioned" {
   )
 }
 
+test "a run is pictured as first made, and the next step starts where the whole run ends" {
+  source = "colors: red, gold, teal\n2 times:\nleft over 2\nend\nleft over 1"
+  words = texts(drawn(source)).join(" ")
+  expect words.contains("Step 1 1 2 2 3 3 1 Take the leftmost strand over two.")
+  expect words.ends_with("Step 2 3 1 1 3 2 2 Take the leftmost strand over one.")
+}
+
 test "a step shows its crossings even if they cancel" {
   svg = drawn("colors: red, gold, teal\nleft over 1 back over 1")
   (whole, some(step)) = svg.cut_text("Step 1") else panic("there's a step")

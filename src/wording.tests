@@ -11,8 +11,8 @@ type Story = List<(Int, Bool)>
 // The strand that the program moves and its story, or none if the line is refused.
 fn made(strands: StrandCount, line: Str) -> (Int, Story)? {
   parsed = pattern.parse("colors: red{", red".repeat(strands - 1)}\n{line}") catch _ { return none }
-  start = parsed.steps[0].move.start
-  (start, stories(strands, parsed.cycle())[start])
+  start = parsed.cycle.passages[0].steps[0].move.start
+  (start, stories(strands, parsed.cycle.crossings())[start])
 }
 
 // `row` has the strands from left to right, each known by its place when the move began.
