@@ -21,11 +21,16 @@ table Lettering | size: F64 | weight: Str | ink: Str {
   heading       | 17.0      | "bold"      | "#2b2723"
   body          | 15.0      | "normal"    | "#4a443d"
   warning       | 15.0      | "bold"      | "#b3261e"
+  run           | 17.0      | "bold"      | "#1f5f8b"
 }
 
 // An SVG can't wrap text, and we don't know the reader's font, so this allows for a wide one.
+fn Lettering.letter_width(self) -> F64 {
+  @size * if @weight == "bold" { 0.66 } else { 0.56 }
+}
+
 fn paragraph(words: Str, lettering: Lettering, width: F64) -> Figure {
-  letter_width = lettering.size * if lettering.weight == "bold" { 0.66 } else { 0.56 }
+  letter_width = lettering.letter_width()
   line_height = lettering.size * 1.4
   var lines = List<Html>(), widest = width
   for at, line in wrapping.at_spaces(
@@ -41,6 +46,11 @@ fn paragraph(words: Str, lettering: Lettering, width: F64) -> Figure {
   }
 
   Figure { width: widest, height: F64(lines.size) * line_height, svg: "{lines}" }
+}
+
+// A few words that stay on one line.
+fn label(words: Str, lettering: Lettering) -> Figure {
+  paragraph(words, lettering, F64(words.size + 1) * lettering.letter_width())
 }
 
 // One below the other, with their left edges in line.
@@ -98,35 +108,66 @@ fn step_picture(pattern: Pattern, step: Step, number: Int, order: [Int]) -> Figu
   )
 }
 
+// The pictures of one passage, whose steps are numbered from `first`.
+data Block { pictures: List<Figure>, first: Int, times: Int }
+
 // Each picture starts with the ribbons where the hands left them. A run is pictured as first made.
-fn step_pictures(pattern: Pattern) -> List<Figure> {
-  var pictures = List<Figure>(), order = starting_order(pattern.strands())
+fn step_blocks(pattern: Pattern) -> List<Block> {
+  var blocks = List<Block>(), first = 1, order = starting_order(pattern.strands())
   for passage in pattern.cycle.passages {
-    for step in passage.steps {
-      pictures.push(step_picture(pattern, step, pictures.size + 1, order))
+    var pictures = List<Figure>()
+    for at, step in passage.steps {
+      pictures.push(step_picture(pattern, step, first + at, order))
       reorder(edit order, step.crossings)
     }
 
     reorder(edit order, crossings.repeat(passage.once(), passage.times - 1))
+    blocks.push(Block { pictures, first, times: passage.times })
+    first += passage.steps.size
   }
 
-  pictures
+  blocks
+}
+
+// The block's rows of pictures. A run's are held together by a bar, under what's to be repeated.
+fn Block.lines(self, across: Int) -> List<Figure> {
+  lines = @pictures.chunks(across).map(line => row(line, 40.0))
+  if @times == 1 { return lines }
+
+  last = @first + @pictures.size - 1
+  (steps, them) = if last == @first {
+    ("step {last}", "it")
+  } else {
+    ("steps {@first} to {last}", "them")
+  }
+
+  note =
+    column([label("Repeat {steps}.", :run), label("Make {them} {@times} times in all.", :run)], 0.0)
+  content = column([note, column(lines, 30.0)], 14.0)
+  bar = Figure {
+    width: 4.0,
+    height: content.height,
+    svg: "<rect width=\"4\" height=\"{pixels(content.height)}\" fill=\"{Lettering.run.ink}\"/>\n",
+  }
+
+  [row([bar, content], 14.0)]
 }
 
 // The steps go down the page beside the plait, and spread sideways only if they'd outrun it.
 fn steps_panel(pattern: Pattern, plait_height: F64) -> Figure {
-  pictures = step_pictures(pattern)
-  var panel = grid(pictures, 1)
-  for across in 2..=min(pictures.size, max_steps_across) {
+  blocks = step_blocks(pattern)
+  most = blocks.map(block => block.pictures.size).max() else panic("a pattern has moves")
+  var panel = grid(blocks, 1)
+  for across in 2..=min(most, max_steps_across) {
     if panel.height <= plait_height { break }
-    panel = grid(pictures, across)
+    panel = grid(blocks, across)
   }
 
   panel
 }
 
-fn grid(figures: [Figure], across: Int) -> Figure {
-  column(figures.chunks(across).map(line => row(line, 40.0)), 30.0)
+fn grid(blocks: [Block], across: Int) -> Figure {
+  column(blocks.flat_map(block => block.lines(across)), 30.0)
 }
 
 fn header(title: Str, pattern: Pattern, plait: Plait, width: F64) -> Figure {

@@ -1,4 +1,5 @@
 import ./pattern
+import ./viewer { barred_steps }
 
 // The words in a picture, in the order that they're drawn.
 fn texts(svg: Str) -> List<Text> {
@@ -28,6 +29,39 @@ test "a run is pictured as first made, and the next step starts where the whole 
   expect words.ends_with("Step 2 3 1 1 3 2 2 Take the leftmost strand over one.")
 }
 
+// The words that say what to make and when, without the tags and the captions.
+fn directions(source: Str) -> List<Text> {
+  texts(drawn(source))
+    .filter(words => ["Step", "Repeat", "Make"].any(start => words.starts_with(start)))
+}
+
+test "the sheet says which steps to repeat, and how many times in all" {
+  source = """
+    colors: red, gold, teal
+    left over 1
+    3 times:
+      right over 1
+      left over 1
+    end
+    100 times:
+      left over 2
+    end
+    right over 1
+    """
+  expect barred_steps(drawn(source)) == [[2, 3], [4]]
+  expect directions(source) == [
+    "Step 1",
+    "Repeat steps 2 to 3.",
+    "Make them 3 times in all.",
+    "Step 2",
+    "Step 3",
+    "Repeat step 4.",
+    "Make it 100 times in all.",
+    "Step 4",
+    "Step 5",
+  ]
+}
+
 test "a step shows its crossings even if they cancel" {
   svg = drawn("colors: red, gold, teal\nleft over 1 back over 1")
   (whole, some(step)) = svg.cut_text("Step 1") else panic("there's a step")
@@ -35,7 +69,8 @@ test "a step shows its crossings even if they cancel" {
 }
 
 test "the strand in hand has the only arrow" {
-  pictures = step_pictures(pattern.parse("colors: red, gold, teal\nleft over 1\nright under 2"))
+  wanted = pattern.parse("colors: red, gold, teal\nleft over 1\nright under 2")
+  pictures = step_blocks(wanted).flat_map(block => block.pictures)
   for (picture, x) in [(pictures[0], 34), (pictures[1], 0)] {
     arrows = picture.svg.text().lines().filter(line => line.contains("l-7-14"))
     expect arrows.size == 1 and arrows[0].starts_with("<path d=\"M{x} ")

@@ -36,8 +36,11 @@ fn Shape.point_at(self, y: F64) -> Point {
 
 data Tag { center: Point, color: Text, number: Int }
 
+// An upright bar, from its top right corner down.
+data Bar { corner: Point, height: F64 }
+
 // `shapes` are in the order that they're painted, and `braids` has the tags of each braid.
-data Sheet { shapes: List<Shape>, braids: List<List<Tag>> }
+data Sheet { shapes: List<Shape>, braids: List<List<Tag>>, bars: List<Bar> }
 
 table known_attributes(element: Str) -> Str {
   "svg"    => "xmlns width height viewBox font-family"
@@ -110,7 +113,7 @@ fn Sheet.read(svg: Str) -> Sheet {
   expect (page.name, title.name, paper.name) == ("svg", "title", "rect")
   expect numbers(page.text("viewBox")) == [0.0, 0.0, width, height]
 
-  var shapes = List<Shape>(), braids = List<List<Tag>>()
+  var shapes = List<Shape>(), braids = List<List<Tag>>(), bars = List<Bar>()
   var groups: List<Setting> = [Setting { origin: Point { x: 0.0, y: 0.0 }, is_filled: true }]
   for at, element in elements[3..] {
     around = groups[groups.size - 1]
@@ -145,13 +148,18 @@ fn Sheet.read(svg: Str) -> Sheet {
         shapes.push(Shape { points: [center], reach, color })
         braids[braids.size - 1].push(Tag { center, color, number })
       }
+      "rect" => {
+        expect element.number("width") < 10.0
+        corner = around.origin + Point { x: element.number("width"), y: 0.0 }
+        bars.push(Bar { corner, height: element.number("height") })
+      }
       "text" => {}
       else => panic("{element.name} isn't known")
     }
   }
 
   expect groups.is_empty()
-  Sheet { shapes, braids }
+  Sheet { shapes, braids, bars }
 }
 
 // Twelve colors that are far enough apart for a sheen to be told from another ribbon.
@@ -225,4 +233,23 @@ fn Sheet.follow(self, tags: [Tag]) -> Seen {
 pub fn look_at(svg: Str) -> List<Seen> {
   sheet = Sheet.read(svg)
   sheet.braids.map(tags => sheet.follow(tags))
+}
+
+// For each bar, the steps that stand beside it. No bar may touch the plait or a step.
+pub fn barred_steps(svg: Str) -> List<List<Int>> {
+  sheet = Sheet.read(svg)
+  sheet.bars.map(bar => {
+    expect sheet.braids[0].all(tag => tag.center.x + 30.0 < bar.corner.x)
+    var steps = List<Int>()
+    for step in 1..sheet.braids.size {
+      tags = sheet.braids[step]
+      beside = tags.filter(tag => 0.0 < tag.center.y - bar.corner.y < bar.height)
+      if beside.is_empty() { continue }
+
+      expect beside == tags and tags.all(tag => tag.center.x - 20.0 > bar.corner.x)
+      steps.push(step)
+    }
+
+    steps
+  })
 }
