@@ -88,6 +88,8 @@ pub spec fn repeated(cycle: [Crossing], cycles: Int) -> [Crossing] {
 pub fn repeat(crossings: [Crossing], times: Int) -> List<Crossing> {
   claim result == repeated(crossings, times)
 
+  if crossings.is_empty() { return [] }
+
   var made = List<Crossing>()
   for done in 0..times {
     invariant made == repeated(crossings, done)

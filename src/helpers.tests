@@ -1,6 +1,6 @@
 // Short ways to write crossings in tests.
 import ./crossings { Crossing, Side, StrandCount }
-import ./pattern { Pattern }
+import ./pattern { Part, Pattern }
 
 // The usual notation for braids: 1 is the first strand over the second, and -1 is under it.
 pub fn word(letters: [Int]) -> List<Crossing> {
@@ -48,6 +48,19 @@ pub fn pattern_of(strands: StrandCount, is_dark: [Bool], cycle: [Crossing]) -> P
   })
 
   pattern.parse("colors: {colors.join(", ")}\n{moves.join("\n")}")
+}
+
+// The same pattern, with one move for each crossing of a set-up and a finish.
+pub fn with_ends(plain: Pattern, set_up: [Crossing], finish: [Crossing]) -> Pattern {
+  Pattern {
+    ..plain,
+    set_up: part_of(plain.strands(), set_up),
+    finish: part_of(plain.strands(), finish),
+  }
+}
+
+fn part_of(strands: StrandCount, made: [Crossing]) -> Part {
+  if made.is_empty() { Part {} } else { pattern_of(strands, [true; 12], made).cycle }
 }
 
 pub fn complaint(source: Str) -> Text {

@@ -63,7 +63,7 @@ pub fn Outline.close(take self) -> Part {
   }
 
   @close_passage(1)
-  if @cycle.passages.is_empty() {
+  if @cycle.is_empty() {
     fail Mistake { line: none, message: "the pattern has no moves" }
   }
 

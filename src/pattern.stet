@@ -1,4 +1,4 @@
-// A pattern file: the ribbons, and one cycle of moves.
+// A pattern file: the ribbons, and the moves of the set-up, one cycle and the finish.
 import colors { Color }
 import unicode
 import ./crossings { Crossing, StrandCount, max_strands, min_strands }
@@ -24,6 +24,8 @@ pub fn Passage.once(self) -> List<Crossing> { @steps.flat_map(step => step.cross
 
 pub data Part { passages: List<Passage> = [] }
 
+pub fn Part.is_empty(self) -> Bool { @passages.is_empty() }
+
 // Every crossing that the hands make.
 pub fn Part.crossings(self) -> List<Crossing> {
   @passages.flat_map(passage => crossings.repeat(passage.once(), passage.times))
@@ -36,7 +38,13 @@ pub fn Part.crossing_count(self) -> Int {
   @passages.sum(passage => passage.steps.sum(step => step.crossings.size) * passage.times)
 }
 
-pub data Pattern { title: Text?, ribbons: Ribbons, cycle: Part }
+pub data Pattern {
+  title: Text?,
+  ribbons: Ribbons,
+  set_up: Part = Part {},
+  cycle: Part,
+  finish: Part = Part {},
+}
 
 pub fn Pattern.strands(self) -> StrandCount { @ribbons.size }
 

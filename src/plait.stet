@@ -1,6 +1,7 @@
 // All that's worked out from a pattern.
+import colors { Color }
 import ./cancel { Steady }
-import ./crossings { Crossing, max_strands, repeated }
+import ./crossings { Crossing, max_strands, reorder, repeated, strand_at }
 import ./loose { Weave }
 import ./pack { Row, top_to_bottom }
 import ./pattern { Pattern }
@@ -10,7 +11,8 @@ import ./tidying { has_no_undoing, tidies_to }
 pub const max_cycles = 1000
 pub type Cycles = Int where 1 <= it <= max_cycles
 
-// `rows` holds the crossings of `cycles` cycles, canceled and packed.
+// `rows` holds the crossings of the set-up, `cycles` cycles and the finish, canceled and packed.
+// `steady` is about the cycle alone.
 pub data Plait { color_repeat: Int, steady: Steady, weave: Weave, cycles: Int, rows: List<Row> }
 
 const max_crossings = 50_000
@@ -23,39 +25,44 @@ pub fn TooLong.message(self) -> Text {
 }
 
 fn refuse_if_too_long(pattern: Pattern, cycles: Int) {
-  made = pattern.cycle.crossing_count() * cycles
+  ends = pattern.set_up.crossing_count() + pattern.finish.crossing_count()
+  made = ends + pattern.cycle.crossing_count() * cycles
   if made > max_crossings { fail TooLong { cycles, crossings: made } }
 }
 
 // A shorter plait doesn't give a feel for its pattern.
 const min_rows = 18
 
-// The rows hold the braid that the hands make in this many cycles, with nothing left to cancel.
-spec fn shows(rows: [Row], cycle: [Crossing], cycles: Int) -> Bool {
-  tidies_to(repeated(cycle, cycles), top_to_bottom(rows))
+// Every crossing that the hands make in a plait of this many cycles.
+spec fn by_hand(pattern: Pattern, cycles: Int) -> [Crossing] {
+  pattern.set_up.crossings()
+    + repeated(pattern.cycle.crossings(), cycles)
+    + pattern.finish.crossings()
+}
+
+// The rows hold the braid that these crossings make, with nothing left to cancel.
+spec fn shows(rows: [Row], made: [Crossing]) -> Bool {
+  tidies_to(made, top_to_bottom(rows))
     and has_no_undoing(top_to_bottom(rows))
     and every row in rows { pack.is_side_by_side(row) }
 }
 
-fn rows_of(cycle: [Crossing], cycles: Int) -> List<Row> {
-  claim shows(result, cycle, cycles)
+fn rows_of(set_up: [Crossing], cycle: [Crossing], cycles: Int, finish: [Crossing]) -> List<Row> {
+  claim shows(result, set_up + repeated(cycle, cycles) + finish)
 
   once = cancel.cancel(cycle)
-  proof tidying.tidies_each_cycle(cycle, once, cycles)
-  if once.is_empty() {
-    prove repeated(once, cycles) == []
-    return []
-  }
-
-  made = crossings.repeat(once, cycles)
+  made = set_up + crossings.repeat(once, cycles) + finish
   kept = cancel.cancel(made)
   rows = pack.pack(kept)
-  proof tidying.goes_on(repeated(cycle, cycles), made, kept)
+  proof tidying.tidies_each_cycle(cycle, once, cycles)
+  proof tidying.tidies_within(set_up, repeated(cycle, cycles), repeated(once, cycles), finish)
+  proof tidying.goes_on(set_up + repeated(cycle, cycles) + finish, made, kept)
+  proof tidying.goes_on(set_up + repeated(cycle, cycles) + finish, kept, top_to_bottom(rows))
   proof tidying.stays_tidy(kept, top_to_bottom(rows))
   rows
 }
 
-// A whole number of color repeats, so that the ribbons end in the order that they start in.
+// A whole number of color repeats, so that the cycles leave the colors as they found them.
 fn cycles_to_draw(steady: Steady, color_repeat: Int) -> Int {
   proved require color_repeat >= 1
   proved require every cycles: Int { has_no_undoing(repeated(steady.body, cycles)) }
@@ -68,7 +75,7 @@ fn cycles_to_draw(steady: Steady, color_repeat: Int) -> Int {
   loop {
     decreases max(min_rows * max_strands - cycles, 0)
 
-    rows = rows_of(steady.body, cycles)
+    rows = rows_of([], steady.body, cycles, [])
     if rows.size >= min_rows { return cycles }
 
     // None of the body's crossings cancel, and a row only has room for a few.
@@ -79,22 +86,31 @@ fn cycles_to_draw(steady: Steady, color_repeat: Int) -> Int {
   }
 }
 
-// Ribbons look alike if they have the same number.
+// The colors as the set-up leaves them. Ribbons look alike if they have the same number.
 fn color_numbers(pattern: Pattern) -> List<Int> {
   claim result.size == pattern.ribbons.size
   claim every a in 0..result.size {
     every b in 0..result.size {
-      (result[a] == result[b]) == (pattern.ribbons[a].color == pattern.ribbons[b].color)
+      (result[a] == result[b]) == (color_at(pattern, a) == color_at(pattern, b))
     }
   }
 
-  pattern.ribbons.map(ribbon => Int(ribbon.color.rgba))
+  var numbers = pattern.ribbons.map(ribbon => Int(ribbon.color.rgba))
+  reorder(edit numbers, pattern.set_up.crossings())
+  numbers
+}
+
+spec fn color_at(pattern: Pattern, place: Int) -> Color? {
+  pattern.ribbons.get(strand_at(pattern.set_up.crossings(), place))?.color
 }
 
 pub fn Plait.of(pattern: Pattern, wanted_cycles: Cycles? = none) -> Plait {
-  claim if succeeds { shows(result.rows, pattern.cycle.crossings(), result.cycles) }
+  claim if succeeds { shows(result.rows, by_hand(pattern, result.cycles)) }
   claim if succeeds { result.steady.describes(pattern.cycle.crossings()) }
-  claim if succeeds { result.weave.describes(pattern.strands(), result.steady) }
+  claim if succeeds {
+    result.weave.describes(pattern.strands(), result.steady.after(pattern.set_up.crossings()))
+  }
+
   claim if succeeds {
     result.color_repeat >= 1 and every cycles in 1..=result.color_repeat {
       is_back(color_numbers(pattern), pattern.cycle.crossings(), cycles)
@@ -110,19 +126,15 @@ pub fn Plait.of(pattern: Pattern, wanted_cycles: Cycles? = none) -> Plait {
     }
   }
 
-  claim if succeeds {
-    repeated(pattern.cycle.crossings(), result.cycles).size <= 50_000
-  }
+  claim if succeeds { by_hand(pattern, result.cycles).size <= 50_000 }
 
-  claim if wanted_cycles is some(wanted) {
-    succeeds == (repeated(pattern.cycle.crossings(), wanted).size <= 50_000)
-  }
+  claim if wanted_cycles is some(wanted) { succeeds == (by_hand(pattern, wanted).size <= 50_000) }
 
   claim terminates
 
   // The default length takes work to find, so each step toward it is checked before the next.
   refuse_if_too_long(pattern, wanted_cycles else 1)
-  cycle = pattern.cycle.crossings()
+  (set_up, cycle) = (pattern.set_up.crossings(), pattern.cycle.crossings())
   color_repeat = repeat.smallest_repeat(color_numbers(pattern), cycle)
   refuse_if_too_long(pattern, wanted_cycles else color_repeat)
   steady = cancel.steady_cycle(cycle)
@@ -131,8 +143,8 @@ pub fn Plait.of(pattern: Pattern, wanted_cycles: Cycles? = none) -> Plait {
   Plait {
     color_repeat,
     steady,
-    weave: loose.examine(pattern.strands(), steady),
+    weave: loose.examine(pattern.strands(), steady.after(set_up)),
     cycles,
-    rows: rows_of(cycle, cycles),
+    rows: rows_of(set_up, cycle, cycles, pattern.finish.crossings()),
   }
 }

@@ -1,14 +1,21 @@
 // What the teacher is told about her plait.
 import ./loose { Depth, Strands }
-import ./pattern { Pattern }
+import ./pattern { Part, Pattern }
 import ./plait { Plait }
 
+fn size_of_end(name: Str, end: Part) -> Text {
+  "The {name} is {end.move_count().with_noun("move", "moves")}, and makes {end.crossing_count().with_noun("crossing", "crossings")}."
+}
+
 pub fn facts(pattern: Pattern, plait: Plait) -> List<Text> {
+  var lines = List<Text>()
+  if not pattern.set_up.is_empty() { lines.push(size_of_end("set-up", pattern.set_up)) }
+
   moves = pattern.cycle.move_count().with_noun("move", "moves")
   made = pattern.cycle.crossing_count()
-  var lines: List<Text> = [
-    "One cycle is {moves} on {pattern.strands()} strands, and makes {made.with_noun("crossing", "crossings")}.",
-  ]
+  lines.push(
+    "One cycle is {moves} on {pattern.strands()} strands, and makes {made.with_noun("crossing", "crossings")}."
+  )
 
   between = 2 * plait.steady.lead_in.size
   within = made - plait.steady.body.size - between
@@ -20,6 +27,7 @@ pub fn facts(pattern: Pattern, plait: Plait) -> List<Text> {
     lines.push("{between.with_commas()} crossings cancel between cycles, so they hold nothing in.")
   }
 
+  if not pattern.finish.is_empty() { lines.push(size_of_end("finish", pattern.finish)) }
   lines.push("The colors repeat after {plait.color_repeat.with_noun("cycle", "cycles")}.")
   if plait.weave.holds_together() { lines.push("Every strand is woven in.") }
   lines

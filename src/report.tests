@@ -1,6 +1,6 @@
 import ./cancel
 import ./crossings { Side, StrandCount }
-import ./helpers { fitted, pattern_of, times, undone }
+import ./helpers { fitted, pattern_of, times, undone, with_ends, word }
 import ./loose { Layer, Weave }
 import ./pattern
 
@@ -52,4 +52,26 @@ test "the report says what was worked out, and either warns or says that all is 
 
   expect said.has("Every strand is woven in.") == warned.is_empty()
   expect warned.is_empty() == plait.weave.holds_together()
+}
+
+test "the set-up and the finish each add a line, and the lines on canceling ignore them" {
+  plain = pattern_of(3, [true, false, true], word([2, 1, -1, 1, -2]))
+  wanted = with_ends(plain, word([-2]), word([1, -1]))
+  expect facts(wanted, Plait.of(wanted)) == [
+    "The set-up is 1 move, and makes 1 crossing.",
+    "One cycle is 5 moves on 3 strands, and makes 5 crossings.",
+    "2 crossings cancel within the cycle.",
+    "2 crossings cancel between cycles, so they hold nothing in.",
+    "The finish is 2 moves, and makes 2 crossings.",
+    "The colors repeat after 2 cycles.",
+  ]
+}
+
+test "a loose ribbon is named by where it started, before the set-up" {
+  rider = pattern.parse(
+    "colors: red, gold, teal, navy\nleft over 3\nleft over 1\nright over 3\nright over 1"
+  )
+  wanted = with_ends(rider, word([2, -1]), word([1, 1, 1]))
+  expect warnings(wanted, Plait.of(wanted))
+    == ["Loose: strand 3 (teal) always lies above the rest."]
 }
