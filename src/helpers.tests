@@ -54,6 +54,7 @@ pub fn pattern_of(strands: StrandCount, is_dark: [Bool], cycle: [Crossing]) -> P
 pub fn with_ends(plain: Pattern, set_up: [Crossing], finish: [Crossing]) -> Pattern {
   Pattern {
     ..plain,
+    has_headings: true,
     set_up: part_of(plain.strands(), set_up),
     finish: part_of(plain.strands(), finish),
   }

@@ -38,15 +38,31 @@ pub fn Part.crossing_count(self) -> Int {
   @passages.sum(passage => passage.steps.sum(step => step.crossings.size) * passage.times)
 }
 
+// Which part is meant. They're made in this order.
+pub table Stage | heading: Str {
+  set_up        | "Set-up"
+  cycle         | "Cycle"
+  finish        | "Finish"
+}
+
 pub data Pattern {
   title: Text?,
   ribbons: Ribbons,
+  has_headings: Bool = false,
   set_up: Part = Part {},
   cycle: Part,
   finish: Part = Part {},
 }
 
 pub fn Pattern.strands(self) -> StrandCount { @ribbons.size }
+
+pub fn Pattern.part(self, stage: Stage) -> read Part {
+  match stage {
+    :set_up => @set_up
+    :cycle => @cycle
+    :finish => @finish
+  }
+}
 
 // A mistake with no line is about the pattern as a whole.
 pub data Mistake { line: Int?, message: Text }

@@ -1,4 +1,4 @@
-// The whole picture: a heading, the report, the plait and the steps of one cycle.
+// The whole picture: a heading, the report, the plait and the steps of each part.
 import markup
 import unicode
 import unicode/wrapping
@@ -6,7 +6,7 @@ import ./crossings { reorder, starting_order }
 import ./curves { lane_width }
 import ./figure { Figure, Strand, pixels }
 import ./pack
-import ./pattern { Pattern, Step }
+import ./pattern { Pattern, Stage, Step }
 import ./phrases
 import ./plait { Plait }
 import ./report
@@ -18,6 +18,7 @@ const max_steps_across = 4
 
 table Lettering | size: F64 | weight: Str | ink: Str {
   title         | 28.0      | "bold"      | "#2b2723"
+  stage         | 23.0      | "bold"      | "#2b2723"
   heading       | 17.0      | "bold"      | "#2b2723"
   body          | 15.0      | "normal"    | "#4a443d"
   warning       | 15.0      | "bold"      | "#b3261e"
@@ -87,8 +88,14 @@ fn plait_panel(pattern: Pattern, plait: Plait) -> Figure {
   })
 
   drawing = figure.braid(strands, plait.rows)
-  heading =
-    paragraph(plait.cycles.with_noun("cycle", "cycles"), :heading, max(drawing.width, 130.0))
+  cycles = plait.cycles.with_noun("cycle", "cycles")
+  heading = match (pattern.set_up.is_empty(), pattern.finish.is_empty()) {
+    (true, true) => paragraph(cycles, :heading, max(drawing.width, 130.0))
+    (false, true) => label("Set-up and {cycles}", :heading)
+    (true, false) => label("{cycles} and finish", :heading)
+    (false, false) => label("Set-up, {cycles} and finish", :heading)
+  }
+
   column([heading, drawing], 12.0)
 }
 
@@ -108,22 +115,31 @@ fn step_picture(pattern: Pattern, step: Step, number: Int, order: [Int]) -> Figu
   )
 }
 
-// The pictures of one passage, whose steps are numbered from `first`.
-data Block { pictures: List<Figure>, first: Int, times: Int }
+// The pictures of one passage, whose steps are numbered from `first`. The first passage of a part
+// may have that part's heading.
+data Block { opens: Stage?, pictures: List<Figure>, first: Int, times: Int }
 
-// Each picture starts with the ribbons where the hands left them. A run is pictured as first made.
-fn step_blocks(pattern: Pattern) -> List<Block> {
+// Each picture starts with the ribbons where the hands left them. A run is pictured as first made,
+// and so is the cycle.
+fn step_blocks(pattern: Pattern, cycles: Int) -> List<Block> {
   var blocks = List<Block>(), first = 1, order = starting_order(pattern.strands())
-  for passage in pattern.cycle.passages {
-    var pictures = List<Figure>()
-    for at, step in passage.steps {
-      pictures.push(step_picture(pattern, step, first + at, order))
-      reorder(edit order, step.crossings)
+  for stage in Stage.all {
+    for index, passage in pattern.part(stage).passages {
+      var pictures = List<Figure>()
+      for at, step in passage.steps {
+        pictures.push(step_picture(pattern, step, first + at, order))
+        reorder(edit order, step.crossings)
+      }
+
+      reorder(edit order, crossings.repeat(passage.once(), passage.times - 1))
+      opens = if pattern.has_headings and index == 0 { stage } else { none }
+      blocks.push(Block { opens, pictures, first, times: passage.times })
+      first += passage.steps.size
     }
 
-    reorder(edit order, crossings.repeat(passage.once(), passage.times - 1))
-    blocks.push(Block { pictures, first, times: passage.times })
-    first += passage.steps.size
+    if stage is :cycle {
+      reorder(edit order, crossings.repeat(pattern.cycle.crossings(), cycles - 1))
+    }
   }
 
   blocks
@@ -154,8 +170,7 @@ fn Block.lines(self, across: Int) -> List<Figure> {
 }
 
 // The steps go down the page beside the plait, and spread sideways only if they'd outrun it.
-fn steps_panel(pattern: Pattern, plait_height: F64) -> Figure {
-  blocks = step_blocks(pattern)
+fn steps_panel(blocks: [Block], plait_height: F64) -> Figure {
   most = blocks.map(block => block.pictures.size).max() else panic("a pattern has moves")
   var panel = grid(blocks, 1)
   for across in 2..=min(most, max_steps_across) {
@@ -167,7 +182,13 @@ fn steps_panel(pattern: Pattern, plait_height: F64) -> Figure {
 }
 
 fn grid(blocks: [Block], across: Int) -> Figure {
-  column(blocks.flat_map(block => block.lines(across)), 30.0)
+  var lines = List<Figure>()
+  for block in blocks {
+    if block.opens is some(stage) { lines.push(label(stage.heading, :stage)) }
+    lines.append(block.lines(across))
+  }
+
+  column(lines, 30.0)
 }
 
 fn header(title: Str, pattern: Pattern, plait: Plait, width: F64) -> Figure {
@@ -184,7 +205,7 @@ fn header(title: Str, pattern: Pattern, plait: Plait, width: F64) -> Figure {
 pub fn draw(pattern: Pattern, plait: Plait) -> Text {
   title = pattern.title else "A plait of {pattern.strands()} strands"
   whole = plait_panel(pattern, plait)
-  pictures = row([whole, steps_panel(pattern, whole.height)], 70.0)
+  pictures = row([whole, steps_panel(step_blocks(pattern, plait.cycles), whole.height)], 70.0)
   content = column([header(title, pattern, plait, max(pictures.width, min_width)), pictures], 26.0)
   (width, height) = (pixels(content.width + 2.0 * margin), pixels(content.height + 2.0 * margin))
   sheet: Html = """

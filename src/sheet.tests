@@ -1,3 +1,4 @@
+import ./helpers { pattern_of, with_ends, word }
 import ./pattern
 import ./viewer { barred_steps }
 
@@ -70,7 +71,7 @@ test "a step shows its crossings even if they cancel" {
 
 test "the strand in hand has the only arrow" {
   wanted = pattern.parse("colors: red, gold, teal\nleft over 1\nright under 2")
-  pictures = step_blocks(wanted).flat_map(block => block.pictures)
+  pictures = step_blocks(wanted, 1).flat_map(block => block.pictures)
   for (picture, x) in [(pictures[0], 34), (pictures[1], 0)] {
     arrows = picture.svg.text().lines().filter(line => line.contains("l-7-14"))
     expect arrows.size == 1 and arrows[0].starts_with("<path d=\"M{x} ")
@@ -98,4 +99,32 @@ test "the sheet has the whole report" {
   expect texts(draw(wanted, plait))
     .join(" ")
     .contains((report.facts(wanted, plait) + warnings).join(" "))
+}
+
+// The words on a sheet of two cycles, each of which takes the second strand over the third and
+// then the first over the second.
+fn words_with_ends(set_up: [Int], finish: [Int]) -> List<Text> {
+  wanted = with_ends(pattern_of(3, [true; 3], word([2, 1])), word(set_up), word(finish))
+  texts(draw(wanted, Plait.of(wanted, 2)))
+}
+
+test "the plait's heading says which parts it shows" {
+  expect words_with_ends([], []).has("2 cycles")
+  expect words_with_ends([1], []).has("Set-up and 2 cycles")
+  expect words_with_ends([], [1]).has("2 cycles and finish")
+  expect words_with_ends([1], [1]).has("Set-up, 2 cycles and finish")
+}
+
+test "steps are numbered through the parts, and the finish starts below the last cycle" {
+  words = words_with_ends([1], [2]).join(" ")
+  expect words.contains("Set-up Step 1 1 2 2 1 3 3 Take")
+  expect words.contains("Cycle Step 2 2 2 1 3 3 1 Take")
+  expect words.contains("one. Step 3 2 3 3 2 1 1 Take")
+  expect words.contains("Finish Step 4 1 1 3 2 2 3 Take")
+}
+
+test "only the parts that a pattern names have a heading" {
+  headings = ["Set-up", "Cycle", "Finish"]
+  expect words_with_ends([], []).filter(words => headings.has(words)) == ["Cycle"]
+  expect not texts(drawn("colors: red, gold, teal\nleft over 1")).any(words => headings.has(words))
 }
