@@ -293,6 +293,72 @@ test "a run that's left open, or that holds another, is refused" with scenarios 
   })
 }
 
+test "the six-strand loaf repeats after one cycle, and is woven" with scenarios {
+  loaf = """
+    title: Six-strand loaf
+    colors: crimson, crimson, crimson, ivory, ivory, ivory
+    set-up:
+    Take strand 6 over strand 1.
+    cycle:
+    Take strand 2 over strand 6.
+    Take strand 1 over strand 3.
+    Take strand 5 over strand 1.
+    Take strand 6 over strand 4.
+    """
+  with_tool(() => {
+    expect run_command("- -o p.svg", input: loaf) == CommandResult {
+      stderr: """
+        The set-up is 1 move, and makes 5 crossings.
+        One cycle is 4 moves on 6 strands, and makes 12 crossings.
+        The colors repeat after 1 cycle.
+        Every strand is woven in.
+
+        """,
+    }
+  })
+}
+
+test "neither the set-up nor the finish weaves a strand in" with scenarios {
+  cycle = "Cycle:\nTake the leftmost strand over one.\nTake strand 3 to the left over one.\n"
+  with_tool(() => {
+    expect verdict("Setup:\nTake the leftmost strand over one, under one and over one.\n{cycle}")
+      == ["Loose: 2 groups never cross each other: strand 1 (red); strands 2, 3 and 4."]
+
+    finish = "finish:\n2 times:\nTake the rightmost strand over one and under two.\nend"
+    result =
+      run_command("- --cycles 2", input: "colors: crimson, gold, teal, navy\n{cycle}{finish}")
+    expect result.exit_code == 0
+      and result.stderr.lines()[1..] == [
+        "The finish is 2 moves, and makes 6 crossings.",
+        "The colors repeat after 3 cycles.",
+        "Loose: 2 groups never cross each other: strands 1, 2 and 3; strand 4 (navy).",
+      ]
+  })
+}
+
+test "a set-up below the cycle is refused" with scenarios {
+  moves = "cycle:\nTake the leftmost strand over one.\nset-up:\nTake the rightmost strand over one."
+  with_tool(() => { expect refusal(3, moves).starts_with("braid: line 4: ") })
+}
+
+test "one crossing in the finish can take a plait over the limit" with scenarios {
+  source = """
+    colors: crimson, gold, teal
+    cycle:
+    25 times:
+    Take the leftmost strand over one.
+    Take the rightmost strand over one.
+    end
+    finish:
+    Take the leftmost strand over one.
+    """
+  with_tool(() => {
+    result = run_command("- -o p.svg --cycles 1000", input: source)
+    expect result.exit_code == 1 and read_file("p.svg") is none
+    expect result.stderr.contains("50,001") and result.stderr.contains("50,000")
+  })
+}
+
 test "the picture is printed or saved" with scenarios {
   with_tool(() => {
     printed = run_command("three")

@@ -1,13 +1,18 @@
-// Gathers a pattern's moves into runs, a line at a time.
-import ./pattern { Mistake, Part, Passage, Step }
+// Gathers a pattern's moves into parts and runs, a line at a time.
+import ./pattern { Mistake, Part, Passage, Pattern, Ribbons, Stage, Step }
 import ./phrases
 
 const max_times = 100
 
+data OpenPart { line: Int, stage: Stage }
 data OpenRun { line: Int, times: Int }
 
 pub type Outline {
-  cycle: Part = Part {},
+  // One for each stage.
+  parts: [Part; 3] = [Part {}, Part {}, Part {}],
+  // The last heading. Until there's one, moves go in the cycle.
+  heading: OpenPart? = none,
+  first_move_line: Int? = none,
   // The moves that aren't in a passage yet, which are those of `run` if one is open.
   steps: List<Step> = [],
   run: OpenRun? = none,
@@ -15,11 +20,53 @@ pub type Outline {
 
 pub fn Outline.new() -> Outline { Outline {} }
 
-pub fn Outline.add_move(edit self, take step: Step) { @steps.push(step) }
+pub fn Outline.add_move(edit self, take step: Step, line: Int) {
+  @steps.push(step)
+  if @first_move_line is none { @first_move_line = line }
+}
 
 fn Outline.close_passage(edit self, times: Int) {
   if @steps.is_empty() { return }
-  @cycle.passages.push(Passage { steps: replace(edit @steps, []), times })
+
+  stage = @heading?.stage else Stage.cycle
+  @parts[Int(stage)].passages.push(Passage { steps: replace(edit @steps, []), times })
+}
+
+fn Outline.close_part(edit self) {
+  @close_passage(1)
+  if @heading is some(last) and @parts[Int(last.stage)].is_empty() {
+    fail Mistake { line: last.line, message: "the {last.stage.word()} has no moves" }
+  }
+}
+
+pub fn Outline.open_part(edit self, stage: Stage, line: Int) {
+  if @run is some(run) {
+    fail Mistake {
+      line,
+      message: "a run can't hold a heading, and the one from line {run.line} has had no \"end\"",
+    }
+  }
+
+  @close_part()
+  if @heading is some(last) {
+    if not @parts[Int(stage)].is_empty() {
+      fail Mistake { line, message: "\"{stage.word()}:\" is given twice" }
+    }
+
+    if Int(stage) < Int(last.stage) {
+      fail Mistake {
+        line,
+        message: "\"{stage.word()}:\" has to come before \"{last.stage.word()}:\"",
+      }
+    }
+  } else if @first_move_line is some(stray) {
+    fail Mistake {
+      line: stray,
+      message: "this move is in no part, since the first heading is on line {line}",
+    }
+  }
+
+  @heading = OpenPart { line, stage }
 }
 
 // `count` is what comes before "times:", in lower case.
@@ -57,15 +104,24 @@ pub fn Outline.end_run(edit self, line: Int) {
 }
 
 // For when there are no more lines.
-pub fn Outline.close(take self) -> Part {
+pub fn Outline.close(take self, take title: Text?, take ribbons: Ribbons) -> Pattern {
   if @run is some(run) {
     fail Mistake { line: run.line, message: "this run has no \"end\"" }
   }
 
-  @close_passage(1)
-  if @cycle.is_empty() {
-    fail Mistake { line: none, message: "the pattern has no moves" }
+  @close_part()
+  has_headings = @heading is not none
+  [set_up, cycle, finish] = @parts
+  if cycle.is_empty() {
+    fail Mistake {
+      line: none,
+      message: if has_headings {
+        "a pattern with headings needs \"cycle:\""
+      } else {
+        "the pattern has no moves"
+      },
+    }
   }
 
-  @cycle
+  Pattern { title, ribbons, has_headings, set_up, cycle, finish }
 }

@@ -1,5 +1,5 @@
 import ./helpers { complaint, times, word }
-import ./pattern
+import ./pattern { Pattern }
 
 const three = "colors: red, tan, blue\n"
 
@@ -44,4 +44,79 @@ test "a mistake in a run is reported with its line" {
   expect complaint(three + "2 times:\nleft over 3\nend").starts_with("line 3: the strand can't go")
   expect complaint("2 times:\n{three}left over 1\nend")
     .starts_with("line 1: the ribbons come before")
+}
+
+test "each move goes in the part whose heading is above it, in any letter case" {
+  opening = each("set-up:", "setup:", "SET-UP :", "  Setup:  ")
+  read = pattern.parse(
+    "{three}{opening}\n2 times:\nleft over 1\nend\nCycle:\nright over 1\ntitle: A\nFINISH:\nleft under 2"
+  )
+  expect read.has_headings and read.title == "A"
+  expect read.set_up.crossings() == word([1, 1])
+  expect read.cycle.crossings() == word([-2])
+  expect read.finish.crossings() == word([-1, -2])
+}
+
+test "without headings, all moves are the cycle" {
+  (plain, headed) =
+    (pattern.parse(three + "left over 1"), pattern.parse(three + "cycle:\nleft over 1"))
+  expect plain.set_up.is_empty() and plain.finish.is_empty() and not plain.has_headings
+  expect headed == Pattern { ..plain, has_headings: true }
+}
+
+test "a mistake in the headings is reported with its line" {
+  move = "left over 1\n"
+  expect complaint("{three}cycle:\n{move}set-up:\n{move}")
+    == "line 4: \"set-up:\" has to come before \"cycle:\""
+  expect complaint("{three}finish:\n{move}cycle:\n{move}")
+    == "line 4: \"cycle:\" has to come before \"finish:\""
+  expect complaint("{three}set-up:\n{move}setup:\n{move}cycle:\n{move}")
+    == "line 4: \"set-up:\" is given twice"
+  expect complaint("{three}\n{move}{move}cycle:\n{move}")
+    == "line 3: this move is in no part, since the first heading is on line 5"
+  expect complaint("{three}set-up:\ncycle:\n{move}") == "line 2: the set-up has no moves"
+  expect complaint("{three}cycle:\n{move}finish:\n# Nothing") == "line 4: the finish has no moves"
+  expect complaint("{three}set-up:\n{move}finish:\n{move}")
+    == "a pattern with headings needs \"cycle:\""
+  expect complaint("{three}cycle:\n2 times:\n{move}finish:\n{move}end")
+    == "line 5: a run can't hold a heading, and the one from line 3 has had no \"end\""
+  expect complaint("{three}cycle: {move}")
+    == "line 2: \"cycle:\" stands alone, with its moves on the lines below"
+  expect complaint("cycle:\n{three}{move}").starts_with("line 1: the ribbons come before")
+  expect complaint("{three}set up:\n{move}")
+    .contains("found \"set up:\". The headings are \"set-up:\", \"cycle:\" and \"finish:\"")
+}
+
+// A letter for each kind of line.
+const kinds: List<(Text, Text)> = [
+  ("s", "set-up:"),
+  ("c", "cycle:"),
+  ("f", "finish:"),
+  ("m", "left over 1"),
+  ("(", "2 times:"),
+  (")", "end"),
+]
+
+// The ticket's rules: with each well-made run as one move, and each row of moves as one, only five
+// outlines are left.
+fn is_allowed(letters: Str) -> Bool {
+  var rest = Text(letters)
+  while rest.contains("mm") { rest = rest.replace("mm", "m") }
+  rest = rest.replace("(m)", "m")
+  while rest.contains("mm") { rest = rest.replace("mm", "m") }
+  ["m", "cm", "smcm", "cmfm", "smcmfm"].has(rest)
+}
+
+test "of all patterns of up to six lines, just those that keep the rules are accepted" {
+  set_time_limit(120s)
+  var patterns: List<(Text, Text)> = [("", three)]
+  for _ in 0..6 {
+    patterns = patterns.flat_map(((letters, source)) => {
+      kinds.map(((letter, line)) => (letters + letter, "{source}{line}\n"))
+    })
+
+    for (letters, source) in patterns {
+      expect (complaint(source) == "accepted") == is_allowed(letters)
+    }
+  }
 }

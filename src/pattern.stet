@@ -24,6 +24,12 @@ pub fn Passage.once(self) -> List<Crossing> { @steps.flat_map(step => step.cross
 
 pub data Part { passages: List<Passage> = [] }
 
+pub spec fn Part.is_sound(self, strands: Int) -> Bool {
+  every passage in @passages {
+    every step in passage.steps { step.is_sound(strands) }
+  }
+}
+
 pub fn Part.is_empty(self) -> Bool { @passages.is_empty() }
 
 // Every crossing that the hands make.
@@ -45,13 +51,22 @@ pub table Stage | heading: Str {
   finish        | "Finish"
 }
 
+pub fn Stage.word(self) -> Text { @heading.lower_ascii() }
+
+table stage_named(name: Str) -> Stage? {
+  "set-up" or "setup" => :set_up
+  "cycle"             => :cycle
+  "finish"            => :finish
+  else                => none
+}
+
 pub data Pattern {
   title: Text?,
   ribbons: Ribbons,
-  has_headings: Bool = false,
-  set_up: Part = Part {},
+  has_headings: Bool,
+  set_up: Part,
   cycle: Part,
-  finish: Part = Part {},
+  finish: Part,
 }
 
 pub fn Pattern.strands(self) -> StrandCount { @ribbons.size }
@@ -131,9 +146,7 @@ fn parse_step(phrase: Str, strands: StrandCount, line: Int) -> Step {
 
 pub fn parse(source: Str) -> Pattern {
   claim if succeeds {
-    every passage in result.cycle.passages {
-      every step in passage.steps { step.is_sound(result.strands()) }
-    }
+    every stage: Stage { result.part(stage).is_sound(result.strands()) }
   }
 
   var title: Text? = none, ribbons: Ribbons? = none, outline = Outline()
@@ -149,7 +162,7 @@ pub fn parse(source: Str) -> Pattern {
 
     (label, some(value)) = text.cut(':') else {
       known = ribbons else fail Mistake { line, message: no_colors }
-      outline.add_move(parse_step(text, known.size, line))
+      outline.add_move(parse_step(text, known.size, line), line)
       continue
     }
 
@@ -158,7 +171,7 @@ pub fn parse(source: Str) -> Pattern {
       "title" if title is none => title = unicode.trim(value)
       "colors" if ribbons is none => ribbons = parse_ribbons(value, line)
       "title" | "colors" => fail Mistake { line, message: "\"{label}:\" is given twice" }
-      _ if name.words().last() == "times" => {
+      _ if stage_named(name) is not none or name.words().last() == "times" => {
         if ribbons is none { fail Mistake { line, message: no_colors } }
         if not value.is_empty() {
           fail Mistake {
@@ -167,17 +180,26 @@ pub fn parse(source: Str) -> Pattern {
           }
         }
 
-        outline.open_run(name.trim_suffix("times").trim(), line)
+        match stage_named(name) {
+          some(stage) => outline.open_part(stage, line)
+          none => outline.open_run(name.trim_suffix("times").trim(), line)
+        }
       }
-      else => fail Mistake {
-        line,
-        message: "expected \"title:\" or \"colors:\", but found \"{label}:\"",
+      else => {
+        hint = if value.is_empty() { lone_labels } else { "" }
+        fail Mistake {
+          line,
+          message: "expected \"title:\" or \"colors:\", but found \"{label}:\"{hint}",
+        }
       }
     }
   }
 
   known = ribbons else fail Mistake { line: none, message: no_colors }
-  Pattern { title, ribbons: known, cycle: outline.close() }
+  outline.close(title, known)
 }
 
 const no_colors = "the ribbons come before the moves, on a line such as \"colors: red, gold, teal\""
+
+const lone_labels =
+  ". The headings are \"set-up:\", \"cycle:\" and \"finish:\", and a run opens as in \"3 times:\""
