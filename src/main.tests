@@ -7,7 +7,7 @@ import ./cancel
 import ./crossings { Crossing, Side, StrandCount, starting_order }
 import ./helpers { stories, times }
 import ./loose
-import ./viewer { Seen, look_at, palette }
+import ./viewer { Seen, barred_steps, look_at, palette }
 
 const three = "colors: red, gold, teal\nleft over 1\nright over 1\n"
 
@@ -437,6 +437,121 @@ test "so it is when twelve strands cross side by side" with scenarios {
   })
 
   with_tool(() => check_sheet(12, gestures, 12))
+}
+
+// One or two moves, which are a run if they're made more than once.
+data Stretch { first: Gesture, second: Gesture?, times: FewCycles }
+
+fn Stretch.gestures(self) -> List<Gesture> {
+  if @second is some(second) { [@first, second] } else { [@first] }
+}
+
+data Recipe {
+  strands: StrandCount,
+  set_up: List<Stretch>,
+  cycle: (Stretch, List<Stretch>),
+  finish: List<Stretch>,
+}
+
+// The set-up, the cycle and the finish, with up to two stretches in each.
+fn Recipe.parts(self) -> List<List<Stretch>> {
+  [copy @set_up.first_items(2), [@cycle.0] + @cycle.1.first_items(1), copy @finish.first_items(2)]
+}
+
+fn Recipe.source(self, in_full: Bool) -> Text {
+  var lines: List<Text> = ["colors: {palette[..@strands].join(", ")}"]
+  for at, stretches in @parts() {
+    if not stretches.is_empty() { lines.push(["set-up:", "cycle:", "finish:"][at]) }
+    for stretch in stretches {
+      moves = stretch.gestures().map(gesture => gesture.perform(@strands).0)
+      if in_full or stretch.times == 1 {
+        for _ in 0..stretch.times { lines.extend(moves) }
+      } else {
+        lines.push("{stretch.times} times:\n{moves.join("\n")}\nend")
+      }
+    }
+  }
+
+  lines.join("\n")
+}
+
+// Makes every move on a row of ribbons, and expects a picture of each the first time that it's
+// made.
+fn check_recipe(recipe: Recipe, cycles: Int) {
+  result = run_command("- --cycles {cycles}", input: recipe.source(false))
+  expect result.exit_code == 0
+
+  top = List.filled_by(recipe.strands, strand => strand + 1)
+  var numbers = copy top, all = List<Crossing>(), steps = List<Seen>(), runs = List<List<Int>>()
+  for at, stretches in recipe.parts() {
+    for round in 0..if at == 1 { cycles } else { 1 } {
+      for stretch in stretches {
+        var pictured = List<Int>()
+        for time in 0..stretch.times {
+          for gesture in stretch.gestures() {
+            (_, made) = gesture.perform(recipe.strands)
+            if round == 0 and time == 0 {
+              in_hand = Int(gesture.start) % recipe.strands
+              steps.push(Seen {
+                numbers,
+                marked: [in_hand],
+                stories: stories(recipe.strands, made),
+              })
+
+              pictured.push(steps.size)
+            }
+
+            for crossing in made { numbers.swap(crossing.gap, crossing.gap + 1) }
+            all.extend(made)
+          }
+        }
+
+        if round == 0 and stretch.times > 1 { runs.push(pictured) }
+      }
+    }
+  }
+
+  seen = look_at(result.stdout)
+  expect seen[0].numbers == top and seen[0].stories == stories(recipe.strands, cancel.cancel(all))
+  expect seen[1..] == steps
+  expect barred_steps(result.stdout) == runs
+}
+
+test "a whole recipe's sheet shows what the hands make" (recipe: Recipe, cycles: FewCycles)
+    with scenarios {
+  set_time_limit(120s)
+  with_tool(() => check_recipe(recipe, cycles))
+}
+
+test "a run gives the same plait and report as its moves written out in full" (
+  recipe: Recipe,
+  cycles: FewCycles,
+) with scenarios {
+  set_time_limit(120s)
+  with_tool(() => {
+    short = run_command("- --cycles {cycles}", input: recipe.source(false))
+    full = run_command("- --cycles {cycles}", input: recipe.source(true))
+    expect short.exit_code == 0 and full.exit_code == 0 and short.stderr == full.stderr
+    expect plait_in(short.stdout) == plait_in(full.stdout)
+  })
+}
+
+// The SVG of the first braid on a sheet, with its tags.
+fn plait_in(svg: Str) -> Text {
+  (_, some(rest)) = svg.cut_text("<g fill=\"none\">") else panic("there's a braid")
+  Text(rest.cut_text("</text>\n</g>").0)
+}
+
+test "the dashes are on the loose ribbon, wherever the set-up moved it" with scenarios {
+  place = each(2..=4)
+  rider = "left over 3\nleft over 1\nright over 3\nright over 1"
+  source =
+    "colors: {palette[..4].join(", ")}\nset-up:\nstrand {place} under strand 1\ncycle:\n{rider}"
+  with_tool(() => {
+    result = run_command("-", input: source)
+    expect result.stderr.contains("Loose: strand {place} ({palette[place - 1]}) always lies above")
+    expect look_at(result.stdout)[0].marked == [place - 1]
+  })
 }
 
 test "--cycles sets the length of the plait, and leaves the report alone" with scenarios {
