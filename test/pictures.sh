@@ -22,6 +22,7 @@ check_pattern "$examples/three.braid" '3 cycles' "$woven"
 check_pattern "$examples/five.braid" '5 cycles' "$woven"
 check_pattern "$examples/round.braid" '2 cycles' "$woven"
 check_pattern "$examples/chevron.braid" '6 cycles' "$woven"
+check_pattern "$examples/loaf.braid" '1 cycle' "$woven"
 check_pattern "$examples/loose.braid" '3 cycles' 'Loose: strand 1 (crimson) always lies above the rest.'
 
 # The most cycles that can be asked for.
@@ -56,3 +57,29 @@ check_pattern long.braid '60 cycles' \
 
 write_long 101 > long.braid  # This makes 54,540.
 check_too_long long.braid
+
+# A recipe of just 50,000 crossings, and then the line $1. Its ribbons are alike, so one cycle is drawn.
+write_recipe() {
+  printf 'colors: tan, tan, tan\nset-up:\n100 times:\nleft over 2\nend\ncycle:\n'
+  for _ in $(seq 248); do printf '100 times:\nleft over 1\nright over 1\nend\n'; done
+  printf 'finish:\n100 times:\nright under 2\nend\n%s\n' "$1"
+}
+
+write_recipe '' > recipe.braid
+check_pattern recipe.braid '1 cycle' "$woven"
+
+write_recipe 'left over 1' > recipe.braid
+check_too_long recipe.braid
+
+# In any part, a run of 220,000,000 crossings is refused without making them.
+for part in set-up cycle finish; do
+  {
+    write_long 0
+    [ $part != finish ] || printf 'cycle:\nleft over 1\n'
+    printf '%s:\n100 times:\n' $part
+    yes 'left over 11' | head -n 200000
+    echo end
+    [ $part != set-up ] || printf 'cycle:\nleft over 1\n'
+  } > huge.braid
+  check_too_long huge.braid
+done
