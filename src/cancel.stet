@@ -68,11 +68,6 @@ pub fn cancel(crossings: [Crossing]) -> List<Crossing> {
 // `lead_in` once, `body` once for each cycle, and `lead_in` undone.
 pub data Steady { lead_in: List<Crossing>, body: List<Crossing> }
 
-// The same plait below a set-up, which holds just the top end, as the lead-in does.
-pub fn Steady.after(self, set_up: [Crossing]) -> Steady {
-  Steady { ..self, lead_in: set_up + @lead_in }
-}
-
 // The crossings that take these out again.
 spec fn lead_out(crossings: [Crossing]) -> [Crossing] {
   last = crossings.last() else return []

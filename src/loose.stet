@@ -160,6 +160,20 @@ fn Weave.of(over: Relation) -> Weave {
   Weave { groups, loose_layers: stack(over, loose), main }
 }
 
+// The same plait below a set-up, which holds just the top end, as the lead-in does.
+pub fn after_set_up(set_up: [Crossing], steady: Steady) -> Steady {
+  // Each ribbon lies over and under others just as the place that the set-up takes it to would.
+  claim every a: Int {
+    every b: Int {
+      is_ever_over(result, strand_at(set_up, a), strand_at(set_up, b)) == is_ever_over(steady, a, b)
+    }
+  } by {
+    set_up_only_renames(set_up, steady, result, a, b)
+  }
+
+  Steady { ..steady, lead_in: set_up + steady.lead_in }
+}
+
 pub fn examine(strands: StrandCount, steady: Steady) -> Weave {
   claim result.describes(strands, steady)
 

@@ -1,11 +1,9 @@
 // Gathers a pattern's moves into parts and runs, a line at a time.
-import ./pattern { Mistake, Part, Passage, Pattern, Ribbons, Stage, Step }
+import ./pattern { Mistake, Part, Passage, Pattern, Ribbons, Stage, Step, Times, max_times }
 import ./phrases
 
-const max_times = 100
-
 data OpenPart { line: Int, stage: Stage }
-data OpenRun { line: Int, times: Int }
+data OpenRun { line: Int, times: Times }
 
 pub type Outline {
   // One for each stage.
@@ -18,6 +16,11 @@ pub type Outline {
   run: OpenRun? = none,
 }
 
+pub spec fn Outline.is_sound(self, strands: Int) -> Bool {
+  (every at in 0..3 { @parts[at].is_sound(strands) })
+    and every step in @steps { step.is_sound(strands) }
+}
+
 pub fn Outline.new() -> Outline { Outline {} }
 
 pub fn Outline.add_move(edit self, take step: Step, line: Int) {
@@ -25,7 +28,7 @@ pub fn Outline.add_move(edit self, take step: Step, line: Int) {
   if @first_move_line is none { @first_move_line = line }
 }
 
-fn Outline.close_passage(edit self, times: Int) {
+fn Outline.close_passage(edit self, times: Times) {
   if @steps.is_empty() { return }
 
   stage = @heading?.stage else Stage.cycle

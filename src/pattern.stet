@@ -1,7 +1,9 @@
 // A pattern file: the ribbons, and the moves of the set-up, one cycle and the finish.
+part proofs/pattern
+
 import colors { Color }
 import unicode
-import ./crossings { Crossing, StrandCount, max_strands, min_strands }
+import ./crossings { Crossing, StrandCount, max_strands, min_strands, repeated }
 import ./moves { Move, OffTheEdge }
 import ./outline { Outline }
 import ./phrases { PhraseError }
@@ -13,12 +15,15 @@ pub type Ribbons = List<Ribbon> where min_strands <= it.size <= max_strands
 pub data Step { move: Move, crossings: List<Crossing> }
 
 // Its crossings are those of its move, and none is off the edge of the plait.
-spec fn Step.is_sound(self, strands: Int) -> Bool {
+pub spec fn Step.is_sound(self, strands: Int) -> Bool {
   @move.is_made_by(@crossings) and every crossing in @crossings { crossing.gap + 1 < strands }
 }
 
+pub const max_times = 100
+pub type Times = Int where 1 <= it <= max_times
+
 // Moves that are made in order, `times` times in all. That's more than once just for a run.
-pub data Passage { steps: List<Step>, times: Int }
+pub data Passage { steps: List<Step>, times: Times }
 
 pub fn Passage.once(self) -> List<Crossing> { @steps.flat_map(step => step.crossings) }
 
@@ -30,17 +35,47 @@ pub spec fn Part.is_sound(self, strands: Int) -> Bool {
   }
 }
 
-pub fn Part.is_empty(self) -> Bool { @passages.is_empty() }
-
-// Every crossing that the hands make.
-pub fn Part.crossings(self) -> List<Crossing> {
-  @passages.flat_map(passage => crossings.repeat(passage.once(), passage.times))
+spec fn copies(steps: [Step], times: Int) -> [Step] {
+  if times <= 0 { [] } else { copies(steps, times - 1) + steps }
 }
 
-pub fn Part.move_count(self) -> Int { @passages.sum(passage => passage.steps.size * passage.times) }
+// The moves as they'd stand in a pattern with no runs.
+spec fn written_out(passages: [Passage]) -> [Step] {
+  last = passages.last() else return []
+  written_out(passages[..passages.size - 1]) + copies(last.steps, last.times)
+}
+
+spec fn made_by(steps: [Step]) -> [Crossing] { steps.flat_map(step => step.crossings) }
+
+// Every crossing that the hands make.
+pub spec fn Part.made(self) -> [Crossing] { made_by(written_out(@passages)) }
+
+pub fn Part.is_empty(self) -> Bool { @passages.is_empty() }
+
+pub fn Part.crossings(self) -> List<Crossing> {
+  claim result == @made()
+
+  var made = List<Crossing>()
+  for at, passage in @passages {
+    invariant made == made_by(written_out(@passages[..at]))
+
+    proof one_more_passage(@passages[..at + 1])
+    made.append(crossings.repeat(passage.once(), passage.times))
+  }
+
+  made
+}
+
+pub fn Part.move_count(self) -> Int {
+  claim result == written_out(@passages).size by { counts_add_up(@passages) }
+
+  @passages.sum(passage => passage.steps.size * passage.times)
+}
 
 // This doesn't list them, since a short pattern's runs can make far more than a plait may have.
 pub fn Part.crossing_count(self) -> Int {
+  claim result == @made().size by { counts_add_up(@passages) }
+
   @passages.sum(passage => passage.steps.sum(step => step.crossings.size) * passage.times)
 }
 
@@ -151,6 +186,12 @@ pub fn parse(source: Str) -> Pattern {
 
   var title: Text? = none, ribbons: Ribbons? = none, outline = Outline()
   for index, untrimmed in source.lines() {
+    invariant if ribbons is some(known) {
+      outline.is_sound(known.size)
+    } else {
+      outline == Outline()
+    }
+
     line = index + 1
     text = unicode.trim(untrimmed)
     if text.is_empty() or text.starts_with("#") { continue }

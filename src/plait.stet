@@ -25,6 +25,10 @@ pub fn TooLong.message(self) -> Text {
 }
 
 fn refuse_if_too_long(pattern: Pattern, cycles: Int) {
+  proved require cycles >= 1
+  claim succeeds == (by_hand(pattern, cycles).size <= max_crossings)
+
+  proof crossings.repeats_multiply(pattern.cycle.made(), cycles)
   ends = pattern.set_up.crossing_count() + pattern.finish.crossing_count()
   made = ends + pattern.cycle.crossing_count() * cycles
   if made > max_crossings { fail TooLong { cycles, crossings: made } }
@@ -35,9 +39,7 @@ const min_rows = 18
 
 // Every crossing that the hands make in a plait of this many cycles.
 spec fn by_hand(pattern: Pattern, cycles: Int) -> [Crossing] {
-  pattern.set_up.crossings()
-    + repeated(pattern.cycle.crossings(), cycles)
-    + pattern.finish.crossings()
+  pattern.set_up.made() + repeated(pattern.cycle.made(), cycles) + pattern.finish.made()
 }
 
 // The rows hold the braid that these crossings make, with nothing left to cancel.
@@ -101,19 +103,22 @@ fn color_numbers(pattern: Pattern) -> List<Int> {
 }
 
 spec fn color_at(pattern: Pattern, place: Int) -> Color? {
-  pattern.ribbons.get(strand_at(pattern.set_up.crossings(), place))?.color
+  pattern.ribbons.get(strand_at(pattern.set_up.made(), place))?.color
 }
 
 pub fn Plait.of(pattern: Pattern, wanted_cycles: Cycles? = none) -> Plait {
   claim if succeeds { shows(result.rows, by_hand(pattern, result.cycles)) }
-  claim if succeeds { result.steady.describes(pattern.cycle.crossings()) }
+  claim if succeeds { result.steady.describes(pattern.cycle.made()) }
   claim if succeeds {
-    result.weave.describes(pattern.strands(), result.steady.after(pattern.set_up.crossings()))
+    result.weave.describes(
+      pattern.strands(),
+      loose.after_set_up(pattern.set_up.crossings(), result.steady),
+    )
   }
 
   claim if succeeds {
     result.color_repeat >= 1 and every cycles in 1..=result.color_repeat {
-      is_back(color_numbers(pattern), pattern.cycle.crossings(), cycles)
+      is_back(color_numbers(pattern), pattern.cycle.made(), cycles)
         == (cycles == result.color_repeat)
     }
   }
@@ -143,7 +148,7 @@ pub fn Plait.of(pattern: Pattern, wanted_cycles: Cycles? = none) -> Plait {
   Plait {
     color_repeat,
     steady,
-    weave: loose.examine(pattern.strands(), steady.after(set_up)),
+    weave: loose.examine(pattern.strands(), loose.after_set_up(set_up, steady)),
     cycles,
     rows: rows_of(set_up, cycle, cycles, pattern.finish.crossings()),
   }

@@ -17,7 +17,7 @@ proof fn stays_inside(crossings: [Crossing], strands: Int) {
   claim every place in 0..strands { 0 <= strand_at(crossings, place) < strands }
 }
 
-proof fn one_place_each(crossings: [Crossing], a: Int, b: Int) {
+pub proof fn one_place_each(crossings: [Crossing], a: Int, b: Int) {
   require a != b
   claim strand_at(crossings, a) != strand_at(crossings, b)
 }
@@ -96,4 +96,9 @@ pub proof fn all_come_home(cycle: [Crossing]) {
 pub proof fn repeats_grow(cycle: [Crossing], cycles: Int) {
   require cycle.size > 0
   claim repeated(cycle, cycles).size >= cycles
+}
+
+pub proof fn repeats_multiply(cycle: [Crossing], cycles: Int) {
+  require cycles >= 0
+  claim repeated(cycle, cycles).size == cycle.size * cycles
 }

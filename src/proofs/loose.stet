@@ -90,6 +90,45 @@ proof fn one_period_is_enough(strands: Int, steady: Steady, period: Int, a: Int,
   }
 }
 
+proof fn goes_over_renamed(
+  set_up: [Crossing],
+  above: [Crossing],
+  stretch: [Crossing],
+  a: Int,
+  b: Int,
+) {
+  claim goes_over(set_up + above, stretch, strand_at(set_up, a), strand_at(set_up, b))
+    == goes_over(above, stretch, a, b)
+
+  if stretch.last() is some(last) {
+    rest = stretch[..stretch.size - 1]
+    goes_over_renamed(set_up, above, rest, a, b)
+    crossings.strand_after_both(set_up, above + rest, last.gap)
+    crossings.strand_after_both(set_up, above + rest, last.gap + 1)
+    (left, right) = (strand_at(above + rest, last.gap), strand_at(above + rest, last.gap + 1))
+    if a != left { crossings.one_place_each(set_up, a, left) }
+    if a != right { crossings.one_place_each(set_up, a, right) }
+    if b != left { crossings.one_place_each(set_up, b, left) }
+    if b != right { crossings.one_place_each(set_up, b, right) }
+  }
+}
+
+proof fn set_up_only_renames(set_up: [Crossing], alone: Steady, below: Steady, a: Int, b: Int) {
+  require below.lead_in == set_up + alone.lead_in, below.body == alone.body
+  claim is_ever_over(below, strand_at(set_up, a), strand_at(set_up, b)) == is_ever_over(alone, a, b)
+
+  prove every cycles: Int {
+    goes_over(
+      below.lead_in + repeated(below.body, cycles),
+      below.body,
+      strand_at(set_up, a),
+      strand_at(set_up, b),
+    ) == goes_over(alone.lead_in + repeated(alone.body, cycles), alone.body, a, b)
+  } by {
+    goes_over_renamed(set_up, alone.lead_in + repeated(alone.body, cycles), alone.body, a, b)
+  }
+}
+
 proof fn same_group(over: Relation, a: Int, b: Int) {
   require 0 <= a < over.strands(), 0 <= b < over.strands()
   claim group_of(over, a).has(b) == (group_of(over, a) == group_of(over, b))
