@@ -57,6 +57,7 @@ pub fn Part.crossings(self) -> List<Crossing> {
 
   var made = List<Crossing>()
   for at, passage in @passages {
+    // So far, it's as if the passages above had been written out in full.
     invariant made == made_by(written_out(@passages[..at]))
 
     proof one_more_passage(@passages[..at + 1])

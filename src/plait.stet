@@ -59,7 +59,6 @@ fn rows_of(set_up: [Crossing], cycle: [Crossing], cycles: Int, finish: [Crossing
   proof tidying.tidies_each_cycle(cycle, once, cycles)
   proof tidying.tidies_within(set_up, repeated(cycle, cycles), repeated(once, cycles), finish)
   proof tidying.goes_on(set_up + repeated(cycle, cycles) + finish, made, kept)
-  proof tidying.goes_on(set_up + repeated(cycle, cycles) + finish, kept, top_to_bottom(rows))
   proof tidying.stays_tidy(kept, top_to_bottom(rows))
   rows
 }

@@ -103,6 +103,8 @@ proof fn goes_over_renamed(
   if stretch.last() is some(last) {
     rest = stretch[..stretch.size - 1]
     goes_over_renamed(set_up, above, rest, a, b)
+
+    // The set-up renames both strands of the last crossing, and gives no two the same name.
     crossings.strand_after_both(set_up, above + rest, last.gap)
     crossings.strand_after_both(set_up, above + rest, last.gap + 1)
     (left, right) = (strand_at(above + rest, last.gap), strand_at(above + rest, last.gap + 1))

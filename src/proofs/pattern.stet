@@ -34,7 +34,6 @@ proof fn counts_add_up(passages: [Passage]) {
 
   if passages.last() is some(last) {
     counts_add_up(passages[..passages.size - 1])
-    one_more_passage(passages)
     copies_repeat(last.steps, last.times)
     sizes_add_up(last.steps)
     crossings.repeats_multiply(made_by(last.steps), last.times)
