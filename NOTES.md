@@ -49,7 +49,7 @@
 - `--out /dev/stdout` is a link like any other, so it's refused if standard output is an ordinary file
   that already holds something other than a picture.
 - A command that fails leaves an earlier picture as it was.
-- The SVG is built in memory, which takes about 4 KB a crossing.
+- The SVG is built in memory, which takes about 4 KB a crossing, and up to 60 KB a step picture.
 - `end` takes no full stop, though a move may.
 - `title:` may stand anywhere, even in a part or a run.
 - For moves above the first heading, the line at fault is the first of them. For a heading or a run

@@ -1,7 +1,8 @@
 # Braids from hand moves
 
-`braid` turns a short cycle of hand moves on three to twelve strands into an SVG: the smooth plait,
-and a picture of each step. It finds the color repeat, and any strands that never get woven in.
+`braid` turns a short cycle of hand moves on three to twelve strands, with any set-up and finish, into
+an SVG: the smooth plait, and a picture of each step. It finds the color repeat, and any strands that
+never get woven in.
 
     stet build -o braid
     ./braid examples/five.braid -o five.svg
@@ -14,16 +15,20 @@ That saves the picture, and reports on standard error:
 
 Without `-o` the SVG is printed, and `-` reads the pattern from standard input. The plait shows whole
 color repeats, unless you ask for a length from 1 to 1,000 cycles, as with `--cycles 4`. examples/ has
-more patterns, and examples/loose.braid is one that falls apart.
+more patterns: examples/loaf.braid has a set-up, and examples/loose.braid is one that falls apart.
+
+A plait may have 50,000 crossings before canceling, counting the set-up, every cycle that's drawn and
+the finish. A longer one is refused, and no picture is written. The default length isn't shortened to
+fit, but you can ask for fewer cycles with `--cycles`.
 
 `-o`, or `--out`, replaces an existing ordinary file only if it's empty or begins with `<svg`, as this
 program's pictures do. Any other is left as it was, even through a link, and so is one that can't be
 read to tell. New files, pipes and devices can be written. The rule can't guard a file that the shell
 writes by `>` or `>>`.
 
-It exits with 1 for a mistake in the pattern, 2 for a wrong option, a file that can't be read or one
-that it won't overwrite, and 3 if the picture can't be written. A loose plait is still drawn, and exits
-with 0.
+It exits with 1 for a mistake in the pattern or a plait that's too long, 2 for a wrong option, a file
+that can't be read or one that it won't overwrite, and 3 if the picture can't be written. A loose plait
+is still drawn, and exits with 0.
 
 The search for loose strands has one limit: a strand that only comes free by sliding past a crossing
 of two others is reported as woven in. That can hide a plait that untangles completely. On three
@@ -40,7 +45,8 @@ but the report says "Every strand is woven in."
     Take the rightmost strand over one.
 
 `colors:` has a CSS color name or a code, such as `#c8452f` or `rgb(200, 69, 47)`, for each strand from
-left to right. The title is optional. Each line after that is one move, and together they make one cycle.
+left to right. The title is optional. Each line after that is one move, and together they make one cycle,
+unless you add the headings or runs that are described below.
 
 | To | Write |
 |-|-|
@@ -82,7 +88,59 @@ A direction that could be a second strand is refused too, as in `and the right`,
 `then take the strand to the right`. Each `over` or `under` needs its count or strand straight after it.
 
 A move numbers the strands from the left, as they lie when that move begins. The report and the tags
-in the pictures number them by where they started.
+in the pictures number them by where they started, before any set-up.
+
+### A set-up and a finish
+
+    title: Six-strand loaf
+    colors: crimson, crimson, crimson, ivory, ivory, ivory
+
+    set-up:
+    Take strand 6 over strand 1.
+
+    cycle:
+    Take strand 2 over strand 6.
+    Take strand 1 over strand 3.
+    Take strand 5 over strand 1.
+    Take strand 6 over strand 4.
+
+After the colors, the headings `set-up:` (or `setup:`), `cycle:` and `finish:` may each stand alone on a
+line, once, in that order. A pattern with any heading needs `cycle:`, has no move above its first
+heading, and has a move in each part that it names.
+
+The plait is the set-up once, the cycles, and the finish once, and its heading says which of them it
+shows. Crossings cancel and pack across the joins too. `--cycles` and the default length count only the
+cycles. The loaf's report is:
+
+    The set-up is 1 move, and makes 5 crossings.
+    One cycle is 4 moves on 6 strands, and makes 12 crossings.
+    The colors repeat after 1 cycle.
+    Every strand is woven in.
+
+A finish adds a line like the set-up's, just before the color repeat. The lines on canceling are about
+the cycle alone. The color repeat is the fewest cycles that bring back the order in which the set-up
+leaves the colors. Only the cycle weaves a strand in, since the set-up and the finish hold just the ends.
+
+The steps are numbered straight through, under a heading for each part. The cycle's pictures start where
+the set-up leaves the ribbons, and the finish's start where the last cycle that's drawn leaves them.
+
+### Runs
+
+    3 times:
+      Take the leftmost strand over one.
+      Take the rightmost strand over one.
+    end
+
+The moves of a run are made that many times in all, and the plait and the report are the same as if
+they were written out in full. The count is 2 to 100 in digits, or `two` to `twelve`. A run needs a move,
+and can't hold a heading or another run. It may be in any part, or in a pattern without headings, and
+you needn't indent it.
+
+A run's moves are pictured once, as first made, beside a bar and under a note such as "Repeat steps 1
+to 2. Make them 3 times in all." The next picture starts where the whole run leaves the ribbons.
+
+Headings, counts, `times` and `end` may be in any letter case. A mistake's message names the line at
+fault, if there is one. For an empty part, or an empty or unclosed run, that's the line that opened it.
 
 ## What's proved, and what's tested
 
@@ -91,24 +149,32 @@ Proved, for three to twelve strands and any moves:
   strands that it says, in order, and nothing else crosses. It's refused at that stage just if it
   would run off the edge. Heading for a named strand passes that strand last, provided that the reader
   has kept track of where the hand is. Reading the words is only tested.
+- **Runs.** Once a part has been read, its crossings, and its counts of moves and crossings, are those
+  of its moves in order, with each run written out in full. That each move is put in the right part and
+  run, with the right count, is only tested.
 - **Canceling** only strikes out pairs that immediately undo each other, and leaves no such pair. No
   strand ends up in another place, and no twist is lost, added or flipped.
 - **Packing** leaves each strand going over and under the same strands, in the same order, and never
   puts two crossings that share a strand in one row.
-- **The color repeat** brings every color back to its place, and no fewer cycles do. Telling which
-  color a name stands for is only tested.
+- **The color repeat** brings every color back to where the set-up left it, and no fewer cycles do.
+  Telling which color a name stands for is only tested.
 - **Loose strands.** The search looks at just the crossings that are left in the middle of a plait of
   any length. It finds that the plait holds together exactly when, by those crossings, no set of
   strands can be lifted off the rest, and it finds each group, each loose layer with its depth, and
   the main weave. This is about which strand goes over which, so it has the limit that's given above.
+  Below a set-up, each ribbon lies over and under others just as the strand in its new place would
+  with no set-up. The finish plays no part.
 - **The plait** that's handed to the drawing and the report is made of those answers: its rows are the
-  pattern's own cycles, canceled and packed. It has as many cycles as `--cycles` asks for, or else a
-  whole number of color repeats. Working it out always ends, including the searches for the repeat and
-  for loose strands. That a cycle has all of the moves, in their order, is only tested.
-- **Saving** comes only after the pattern has been read without a mistake, and `--out` has been seen to
-  be no ordinary file, an empty one or one that begins with `<svg`. No other file is saved. What
-  another program puts there between that look and the end of the save isn't guarded. That those files
-  do get written, and the exit code for the rest, are only tested.
+  pattern's own set-up, cycles and finish, canceled and packed, with no undoing pair left, even at a
+  join. It has as many cycles as `--cycles` asks for, or else a whole number of color repeats. Working
+  it out always ends, including the searches for the repeat and for loose strands.
+- **The limit.** No plait is worked out that has more than 50,000 crossings before canceling, and with
+  `--cycles` no other is refused. That the default length is refused only when it's too long, and that
+  a refusal is prompt, are only tested.
+- **Saving** comes only after the pattern has been read without a mistake, its plait is within the
+  limit, and `--out` has been seen to be no ordinary file, an empty one or one that begins with `<svg`.
+  No other file is saved. What another program puts there between that look and the end of the save
+  isn't guarded. That those files do get written, and the exit code for the rest, are only tested.
 
 The proofs are about runs that don't crash or run out of memory. Indexes and sums are checked as the
 program runs, and so is that every crossing still lies between two of the plait's strands after canceling
@@ -116,9 +182,11 @@ and packing.
 
 Only tested:
 - Reading a pattern. Moves in many wordings are compared with a model of a hand on a row of strands.
+  Every arrangement of up to six headings, moves, run openings and `end`s is compared with the rules.
 - The drawing. The tests read the SVG that the command saves, follow each ribbon from tag to tag in the
   plait and in every step, and compare the one that's seen at each crossing with what the hands did.
-  They use their own reader of SVG, and not a browser.
+  They also read which steps each run's bar stands beside. They use their own reader of SVG, and not a
+  browser.
 - The report's words and numbers, and the order of its layers.
 - That each crossing is packed as high as it can go, and that the default length is the least that
   gives 18 rows.
