@@ -1,8 +1,10 @@
 # Notes
 
 ## Open questions
-- **Should the default length shrink to fit the limit on crossings?** It doesn't. A plait whose whole
-  color repeat would pass 50,000 crossings is refused, and `--cycles` can still draw fewer cycles of it.
+- **Is the 2 in `2 right over 1` a step number or a strand?** It used to send strand 2 to the right,
+  but as a step number it would move the rightmost strand. Either guess breaks a rule, 1 and 7 or else
+  13, so a line that can be made both ways is refused, and the message says to write `2.` or
+  `strand 2`. That refuses some older patterns, and some rows of a table in that shorthand.
 
 ## Rules that must always hold
 1. The strand that I name is the one that moves, and it goes over and under exactly the strands that
@@ -23,6 +25,7 @@
 10. A run gives the same plait and report as its moves written out in full.
 11. The right ribbon is called loose, wherever the set-up moved it.
 12. No picture is written of a plait that has more than 50,000 crossings before canceling.
+13. A step number never changes the picture or the report that's made.
 
 ## Other rules
 - "The second from the right strand" is refused, though its meaning is plain, since it has "right"
@@ -54,3 +57,7 @@
 - `title:` may stand anywhere, even in a part or a run.
 - For moves above the first heading, the line at fault is the first of them. For a heading or a run
   inside a run, it's the inner line. Each message gives the other line too.
+- A step number may have leading zeros, as in `01.`. `Step` needs a space or a tab after it.
+- A bare number that's followed by `take`, `bring`, `the`, `and` or `then` is a step number. So
+  `2 Take the strand from the right over one.` is refused, as it would be without the 2.
+- If a line that begins like `2 right` can be made neither way, the message takes the 2 for a step number.
