@@ -359,6 +359,79 @@ test "one crossing in the finish can take a plait over the limit" with scenarios
   })
 }
 
+test "a recipe can be pasted with its step numbers" with scenarios {
+  moves = "1. Take the leftmost strand over one.\n2. Take the rightmost strand over one."
+  with_tool(() => {
+    expect run_moves(3, moves) == CommandResult {
+      stderr: """
+        One cycle is 2 moves on 3 strands, and makes 2 crossings.
+        The colors repeat after 3 cycles.
+        Every strand is woven in.
+
+        """,
+    }
+  })
+}
+
+test "moves may be numbered in any part" with scenarios {
+  loaf = """
+    title: Six-strand loaf
+    colors: crimson, crimson, crimson, ivory, ivory, ivory
+    set-up:
+    Step 1: Take strand 6 over strand 1.
+    cycle:
+    1) Take strand 2 over strand 6.
+    2) Take strand 1 over strand 3.
+    3) Take strand 5 over strand 1.
+    4) Take strand 6 over strand 4.
+    """
+  with_tool(() => {
+    expect run_command("- -o p.svg", input: loaf) == CommandResult {
+      stderr: """
+        The set-up is 1 move, and makes 5 crossings.
+        One cycle is 4 moves on 6 strands, and makes 12 crossings.
+        The colors repeat after 1 cycle.
+        Every strand is woven in.
+
+        """,
+    }
+  })
+}
+
+test "step numbers may repeat, come in any order, stand in a run or be left off" with scenarios {
+  moves = """
+    2 times:
+      STEP 999. left over 1
+      step 7 Take strand 3 to the left over one.
+    end
+    Take the leftmost strand over one.
+    7)  Take strand 3 to the left over one.
+    """
+  with_tool(() => {
+    expect run_moves(4, moves) == CommandResult {
+      stderr: """
+        One cycle is 6 moves on 4 strands, and makes 6 crossings.
+        The colors repeat after 1 cycle.
+        Loose: 2 groups never cross each other: strands 1, 2 and 3; strand 4 (navy).
+
+        """,
+    }
+  })
+}
+
+test "a mistake on a numbered line is reported with the line of the pattern" with scenarios {
+  (left, right) = ("Take the leftmost strand over one.", "Take the rightmost strand over one.")
+  with_tool(() => {
+    expect refusal(3, "1. {left}\n7. Take the rightmost strand over three.")
+      == "braid: line 3: the strand can't go over 3, since it has 2 to its left\n"
+    expect refusal(3, "Step 1: {left}\nStep 2: {right}\nStep 3:")
+      == "braid: line 4: this step number has no move after it\n"
+    expect refusal(3, "1. {left}\n2. 3 times:\n3. {right}\nend")
+      == "braid: line 3: only a move takes a step number, and \"3 times:\" isn't one\n"
+    expect refusal(3, "999. {left}\n1000. {right}") == "braid: line 3: a step number is 1 to 999\n"
+  })
+}
+
 test "the picture is printed or saved" with scenarios {
   with_tool(() => {
     printed = run_command("three")

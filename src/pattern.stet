@@ -7,6 +7,7 @@ import ./crossings { Crossing, StrandCount, max_strands, min_strands, repeated }
 import ./moves { Move, OffTheEdge }
 import ./outline { Outline }
 import ./phrases { PhraseError }
+import ./step_numbers { Numbered }
 
 // `name` is the color as the teacher wrote it.
 pub data Ribbon { name: Text, color: Color }
@@ -180,6 +181,27 @@ fn parse_step(phrase: Str, strands: StrandCount, line: Int) -> Step {
   }
 }
 
+// Refuses a step number that's out of range, or that comes before something other than a move.
+fn check_step_number(numbered: Numbered, line: Int) {
+  rest = numbered.rest
+  message: Text = if not numbered.is_in_range() {
+    "a step number is 1 to {step_numbers.max_number}"
+  } else if rest.is_empty() {
+    "this step number has no move after it"
+  } else if rest.has(':') or rest.equals_no_case_ascii("end") {
+    "only a move takes a step number, and \"{rest}\" isn't one"
+  } else {
+    return
+  }
+
+  fail Mistake { line, message }
+}
+
+fn parse_numbered(numbered: Numbered, strands: StrandCount, line: Int) -> Step {
+  check_step_number(numbered, line)
+  parse_step(numbered.rest, strands, line)
+}
+
 pub fn parse(source: Str) -> Pattern {
   claim if succeeds {
     every stage: Stage { result.part(stage).is_sound(result.strands()) }
@@ -196,6 +218,12 @@ pub fn parse(source: Str) -> Pattern {
     line = index + 1
     text = unicode.trim(untrimmed)
     if text.is_empty() or text.starts_with("#") { continue }
+
+    if step_numbers.find(text) is some(numbered) {
+      known = ribbons else fail Mistake { line, message: no_colors }
+      outline.add_move(parse_numbered(numbered, known.size, line), line)
+      continue
+    }
 
     if text.equals_no_case_ascii("end") {
       outline.end_run(line)
