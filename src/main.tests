@@ -373,6 +373,28 @@ test "a recipe can be pasted with its step numbers" with scenarios {
   })
 }
 
+test "a recipe can be pasted from a table" with scenarios {
+  moves =
+    "1 Take the leftmost strand over two and under one.\n2\tTake the rightmost strand over one."
+  with_tool(() => {
+    expect run_moves(5, moves) == CommandResult {
+      stderr: """
+        One cycle is 2 moves on 5 strands, and makes 4 crossings.
+        The colors repeat after 5 cycles.
+        Every strand is woven in.
+
+        """,
+    }
+  })
+}
+
+test "a number that could be a step's or a strand's is refused" with scenarios {
+  with_tool(() => {
+    expect refusal(3, "1 left over 1\n2 right over 1")
+      .starts_with("braid: line 3: \"2\" could mean two things")
+  })
+}
+
 test "moves may be numbered in any part" with scenarios {
   loaf = """
     title: Six-strand loaf
@@ -606,6 +628,26 @@ test "a run gives the same plait and report as its moves written out in full" (
     full = run_command("- --cycles {cycles}", input: recipe.source(true))
     expect short.exit_code == 0 and full.exit_code == 0 and short.stderr == full.stderr
     expect plait_in(short.stdout) == plait_in(full.stdout)
+  })
+}
+
+test "step numbers change neither the picture nor the report" (
+  recipe: Recipe,
+  picks: [(u16, u8); 8],
+) with scenarios {
+  set_time_limit(120s)
+  forms: List<Text> = ["", "N ", "N\t", "N. ", "N) ", "N: ", "Step N ", "STEP N: "]
+  plain = recipe.source(false)
+  var numbered = ""
+  for at, line in plain.lines() {
+    (number, form) = picks[at % picks.size]
+    label = forms[Int(form) % forms.size].replace("N", "{Int(number) % 999 + 1}")
+    numbered.add("{if line.starts_with("strand") { label } else { "" }}{line}\n")
+  }
+
+  with_tool(() => {
+    result = run_command("- --cycles 2", input: plain)
+    expect result.exit_code == 0 and run_command("- --cycles 2", input: numbered) == result
   })
 }
 

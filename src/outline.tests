@@ -23,10 +23,27 @@ test "a run's count is 2 to 100 in digits, or two to twelve, in any letter case"
 }
 
 test "any other count is refused" {
-  count =
-    each("", "0", "1", "one", "101", "thirteen", "-3", "+3", "2.5", "2 3", "third", "9".repeat(30))
+  count = each(
+    "",
+    "0",
+    "1",
+    "one",
+    "101",
+    "thirteen",
+    "-3",
+    "+3",
+    "2.5",
+    "two 3",
+    "third",
+    "9".repeat(30),
+  )
   expect complaint("{three}{count} times:\nleft over 1\nend")
     == "line 2: a run's count is 2 to 100 in digits, or \"two\" to \"twelve\""
+}
+
+test "a number before a run's count is a step number, which it can't take" {
+  expect complaint("{three}2 3 times:\nleft over 1\nend")
+    == "line 2: only a move takes a step number, and \"3 times:\" isn't one"
 }
 
 test "a mistake in a run is reported with its line" {

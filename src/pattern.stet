@@ -197,7 +197,28 @@ fn check_step_number(numbered: Numbered, line: Int) {
   fail Mistake { line, message }
 }
 
-fn parse_numbered(numbered: Numbered, strands: StrandCount, line: Int) -> Step {
+fn as_move(phrase: Str, strands: StrandCount, line: Int) -> Step? {
+  parse_step(phrase, strands, line) catch _ { return none }
+}
+
+// `text` is the whole line, with its number.
+fn parse_numbered(text: Str, numbered: Numbered, strands: StrandCount, line: Int) -> Step {
+  if numbered.is_bare {
+    is_move_as_it_stands = as_move(text, strands, line) is not none
+    if is_move_as_it_stands and as_move(numbered.rest, strands, line) is not none {
+      number = numbered.digits
+      fail Mistake {
+        line,
+        message: "\"{number}\" could mean two things: write \"{number}.\" for a step number, or \"strand {number}\" for the strand that moves",
+      }
+    }
+
+    role = phrases.role_of_number_before(numbered.rest)
+    if role is :strand or (role is :either and is_move_as_it_stands) {
+      return parse_step(text, strands, line)
+    }
+  }
+
   check_step_number(numbered, line)
   parse_step(numbered.rest, strands, line)
 }
@@ -221,7 +242,7 @@ pub fn parse(source: Str) -> Pattern {
 
     if step_numbers.find(text) is some(numbered) {
       known = ribbons else fail Mistake { line, message: no_colors }
-      outline.add_move(parse_numbered(numbered, known.size, line), line)
+      outline.add_move(parse_numbered(text, numbered, known.size, line), line)
       continue
     }
 

@@ -197,6 +197,22 @@ fn read_strand(edit words: Words, strands: StrandCount) -> (Int, Side?) {
   (place_from(:left, number, strands), heading)
 }
 
+pub type NumberRole = step | strand | either
+
+// What a bare number is, going by the words that follow it. It's a step number in "2 Take the left
+// strand" and a strand in "2 from left", and could be either in "2 left".
+pub fn role_of_number_before(phrase: Str) -> NumberRole {
+  words = Words(split_words(phrase))
+  next = words.left.first() else return :step
+  if next.lead.any(word => word != "," and not is_noun(word)) { return :step }
+
+  match next.text {
+    "from" | "to" | "back" | "over" | "under" => :strand
+    "left" | "right" => :either
+    else => :step
+  }
+}
+
 // How strongly these fillers set two words apart.
 fn pause(between: [Text]) -> Int {
   if between.has("and") or between.has("then") { 2 } else if between.has(",") { 1 } else { 0 }

@@ -1,4 +1,4 @@
-// The number that a recipe puts before a move, as in "1.", "12)" or "Step 3:".
+// The number that a recipe puts before a move, as in "1.", "12)", "Step 3:" or just "4".
 import unicode
 
 pub const max_number = 999
@@ -6,8 +6,9 @@ pub const max_number = 999
 const blanks = ascii_set(" \t")
 const digit = ascii_set("0123456789")
 
-// A line that begins with a number. `rest` is what follows it, which may be nothing.
-pub data Numbered { digits: Str, rest: Str }
+// A line that begins with a number. `rest` is what follows it, which may be nothing. A bare number
+// has neither "Step" nor a mark, so it may turn out to name a strand, as in "2 from left over 2".
+pub data Numbered { digits: Str, is_bare: Bool, rest: Str }
 
 pub fn Numbered.is_in_range(self) -> Bool {
   @digits.parse_digits(10) is some(number) and 1 <= number <= max_number
@@ -27,7 +28,10 @@ pub fn find(line: Str) -> Numbered? {
   digits = label[..label.bytes.skip(0, digit)]
   mark = label[digits.size..]
   if digits.is_empty() or mark is not "" | "." | ")" | ":" { return none }
-  if not has_word and mark.is_empty() { return none }
 
-  Numbered { digits, rest: unicode.trim(rest) }
+  // In "3 times:", the number is a run's count.
+  is_bare = not has_word and mark.is_empty()
+  if is_bare and rest.cut(':').0.trim().equals_no_case_ascii("times") { return none }
+
+  Numbered { digits, is_bare, rest: unicode.trim(rest) }
 }

@@ -22,20 +22,22 @@ fn marked(digits: Str) -> List<Text> {
   ]
 }
 
+fn labels(digits: Str) -> List<Text> { marked(digits) + [Text(digits)] }
+
 test "every step number from 1 to 999 leaves the move as it is" {
   plain = pattern.parse(five + move)
   for number in 1..=999 {
-    for label in marked("{number}") { expect read("{label} {move}") == plain }
+    for label in labels("{number}") { expect read("{label} {move}") == plain }
   }
 }
 
 test "a step number may be indented, have leading zeros, and be set apart by spaces or tabs" {
-  (label, gap) = (each(marked("07")), each(" ", "\t", "  \t "))
+  (label, gap) = (each(labels("07")), each(" ", "\t", "  \t "))
   expect read("  {label}{gap}{move}") == pattern.parse(five + move)
 }
 
 test "any other number is refused" {
-  for label in marked(each("0", "000", "1000", "9".repeat(30))) {
+  for label in labels(each("0", "000", "1000", "9".repeat(30))) {
     expect complaint("{five}{label} {move}") == "line 2: a step number is 1 to 999"
   }
 }
@@ -79,20 +81,94 @@ test "only a move takes a step number" {
     "colors: red, tan, blue",
   )
 
-  for label in marked("2") {
+  for label in labels("2") {
     expect complaint("{five}2 times:\n{move}\n{label} {other}\n{move}\nend")
       == "line 4: only a move takes a step number, and \"{other}\" isn't one"
   }
 }
 
 test "a step number needs a move after it, and the ribbons above it" {
-  label = each(marked("3"))
+  label = each(labels("3"))
   expect complaint("{five}{label} \t\n{move}") == "line 2: this step number has no move after it"
   expect complaint("{five}{label} # Later\n{move}").starts_with("line 2: expected a strand")
   expect complaint("{label} {move}\n{five}").starts_with("line 1: the ribbons come before")
 }
 
 test "after a step number, a move's own number still names its strand" {
-  (label, words) = (each(marked("4")), each("from left over 2", "right over 1"))
+  (label, words) = (each(labels("4")), each("from left over 2", "right over 1"))
   expect read("{label} 2 {words}") == pattern.parse("{five}strand 2 {words}")
+}
+
+test "a bare number still names a strand where the rest is no move" {
+  words = each(
+    "from left over 2",
+    "FROM the right under one.",
+    "to the right over 1",
+    "over strand 4",
+    "strand from the right over 1",
+    ", to the left over 1",
+    "right over strand 5",
+  )
+
+  expect read("2 {words}") == pattern.parse("{five}strand 2 {words}")
+}
+
+test "a bare number before a side is a step number if that strand can't make the move" {
+  (number, words) =
+    each((1, "left over 1"), (2, "left over 2"), (5, "right over 1"), (6, "left over 1"))
+  expect read("{number} {words}") == pattern.parse(five + words)
+}
+
+test "a line that can be made both ways is refused, with wordings that work" {
+  words = each("right over 1", "Left under one.", "strand right over 1", ", left over 1")
+  expect complaint("{five}2{each(" ", "\t")}{words}")
+    == "line 2: \"2\" could mean two things: write \"2.\" for a step number, or \"strand 2\" for the strand that moves"
+  expect pattern.parse("{five}2. {words}") == pattern.parse(five + words)
+  expect pattern.parse("{five}strand 2 {words}").cycle.passages[0].steps[0].move.start == 1
+}
+
+test "a bare number doesn't stand in for the strand that a sentence leaves out" {
+  sentence = each(
+    "Take the strand from the right over one.",
+    "Bring to the right over one.",
+    "The ribbon from the left under two.",
+    "Then over one.",
+    "And under one.",
+  )
+
+  expect read(sentence) is none
+  for number in 1..=5 {
+    expect complaint("{five}{number} {sentence}") == complaint(five + sentence)
+  }
+}
+
+test "a mistake after a bare number is explained as the number was meant" {
+  wrong = each("Take the middle strand over one.", "left over 9", "rightmost", "strand 9 over 1")
+  expect complaint("{five}{each(1, 3, 12)} {wrong}") == complaint(five + wrong)
+  expect complaint("{five}7 from left over 1")
+    == "line 2: there's no strand 7, since they go from 1 to 5"
+}
+
+// Every line of up to three of these words, and then one of these endings.
+fn short_lines() -> List<Text> {
+  small: List<Text> = ["", ", ", "take ", "strand ", "from ", "to ", "left ", "right ", "2 "]
+  endings: List<Text> = ["over 1", "under 3", "over strand 5", "over 1 back under 2"]
+  pairs = small.flat_map(a => small.map(b => "{a}{b}"))
+  pairs.flat_map(a => small.flat_map(b => endings.map(ending => "{a}{b}{ending}")))
+}
+
+test "a number never turns one move into another, whether it's meant for a step or a strand" {
+  set_time_limit(120s)
+  number = each(1..=6)
+  for words in short_lines() {
+    // "Take" changes no move, and keeps a 2 at the start of these words from being a step number.
+    (as_step, as_strand) = (read("Take {words}"), read("strand {number} {words}"))
+    bare = read("{number} {words}")
+    expect read("{number}. {words}") == as_step
+    if as_step is not none {
+      expect bare == if as_strand is none { as_step } else { none }
+    } else {
+      expect bare is none or bare == as_strand
+    }
+  }
 }

@@ -318,14 +318,22 @@ test "a spelled number that could count strands is refused, and any other is rea
   rest = "{way.words.replace("SIDE", side.name)} over one."
   for link in links() {
     could_count = number > 1 and not Noun.all.any(noun => link.ends_with(noun.name))
+
+    // The "1." keeps digits that begin the move from being a step number.
     expect made(strands, "{link} {spelled[number]}{rest}")
-      == if could_count { none } else { made(strands, "{link} {number}{rest}") }
+      == if could_count { none } else { made(strands, "1. {link} {number}{rest}") }
   }
 }
 
 test "a number in digits picks up one strand" {
   (number, side) = (each(2..=11), each(Side.all))
-  expect made(12, "{number} {side.name} over 1") == (number - 1, [(number - 1 + side.step, true)])
+  for opening in ["Take", "1.", "1"] {
+    expect made(12, "{opening} {number} {side.name} over 1")
+      == (number - 1, [(number - 1 + side.step, true)])
+  }
+
+  // At the start of the line, it could be a step number.
+  expect made(12, "{number} {side.name} over 1") is none
   meant = if side is :left { number - 1 } else { 12 - number }
   expect made(12, "{number} from {side.name} over 1") == (meant, [(meant - side.step, true)])
 }
