@@ -203,6 +203,14 @@ fn as_move(phrase: Str, strands: StrandCount, line: Int) -> Step? {
 
 // `text` is the whole line, with its number.
 fn parse_numbered(text: Str, numbered: Numbered, strands: StrandCount, line: Int) -> Step {
+  // A step number never turns a move into another one.
+  claim if succeeds and as_move(numbered.rest, strands, line) is some(plain) { result == plain }
+
+  // A move that begins with its strand's number is never made as another one.
+  claim if succeeds and numbered.is_bare and as_move(text, strands, line) is some(whole) {
+    result == whole
+  }
+
   if numbered.is_bare {
     is_move_as_it_stands = as_move(text, strands, line) is not none
     if is_move_as_it_stands and as_move(numbered.rest, strands, line) is not none {
