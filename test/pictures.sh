@@ -68,6 +68,12 @@ write_recipe() {
 write_recipe '' > recipe.braid
 check_pattern recipe.braid '1 cycle' "$woven"
 
+# With a number before each move, it has the same picture and report.
+write_recipe '' | awk '/^(left|right)/ { printf "%d\t", 4 + NR % 996 } { print }' > numbered.braid
+"$PROGRAM" numbered.braid -o numbered.svg 2> numbered.report
+cmp plait.svg numbered.svg
+cmp report numbered.report
+
 write_recipe 'left over 1' > recipe.braid
 check_too_long recipe.braid
 
