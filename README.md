@@ -90,6 +90,29 @@ A direction that could be a second strand is refused too, as in `and the right`,
 A move numbers the strands from the left, as they lie when that move begins. The report and the tags
 in the pictures number them by where they started, before any set-up.
 
+### Step numbers
+
+A move's line may begin with a step number, from 1 to 999 in digits. `Step` may come before it, in any
+letter case, and `.`, `)` or `:` straight after it. Spaces or tabs then set it apart from the move. These
+are all the same move:
+
+    1. Take the leftmost strand over one.
+    12) Take the leftmost strand over one.
+    Step 3: Take the leftmost strand over one.
+    4 Take the leftmost strand over one.
+
+The number is only your label, and works in any part or run. Numbers may repeat, come in any order, and
+be left off some moves. The sheet numbers its step pictures straight through from 1, and messages give
+the line of the pattern.
+
+Only a move takes a step number. It's a mistake to put one before a heading, a run's opening line, `end`,
+`title:` or `colors:`, or to put nothing after it.
+
+**A bare number at the start of a line can also name a strand,** as it does in `2 from left over 2`.
+Before `left` or `right` it could be either. If the line can be made both ways, as `2 right over 1` can,
+it's refused: write `2. right over 1` for the rightmost strand, or `strand 2 right over 1` for the second.
+Otherwise it's read the one way that works, so `1 left over 1` is step 1, since strand 1 can't go left.
+
 ### A set-up and a finish
 
     title: Six-strand loaf
@@ -149,6 +172,10 @@ Proved, for three to twelve strands and any moves:
   strands that it says, in order, and nothing else crosses. It's refused at that stage just if it
   would run off the edge. Heading for a named strand passes that strand last, provided that the reader
   has kept track of where the hand is. Reading the words is only tested.
+- **Step numbers.** Once a line has been split into its number and the rest, the number never turns one
+  move into another. If the rest is a move, the line is read as that move or refused, and likewise if the
+  whole line is a move whose bare number names the strand. Splitting the line, which lines are refused,
+  and that the picture and the report come out the same, are only tested.
 - **Runs.** Once a part has been read, its crossings, and its counts of moves and crossings, are those
   of its moves in order, with each run written out in full. That each move is put in the right part and
   run, with the right count, is only tested.
