@@ -167,30 +167,33 @@ fault, if there is one. For an empty part, or an empty or unclosed run, that's t
 
 ## What's proved, and what's tested
 
+The proofs start from the pattern as the program has read it. Reading it is only tested, and so are the
+drawing and the report's words.
+
 Proved, for three to twelve strands and any moves:
-- **Moves.** Once a move has been read, the strand that's picked up goes over and under exactly the
-  strands that it says, in order, and nothing else crosses. It's refused at that stage just if it
-  would run off the edge. Heading for a named strand passes that strand last, provided that the reader
-  has kept track of where the hand is. Reading the words is only tested.
-- **Step numbers.** Once a line has been split into its number and the rest, the number never turns one
-  move into another. If the rest is a move, the line is read as that move or refused, and likewise if the
-  whole line is a move whose bare number names the strand. Splitting the line, which lines are refused,
-  and that the picture and the report come out the same, are only tested.
-- **Runs.** Once a part has been read, its crossings, and its counts of moves and crossings, are those
-  of its moves in order, with each run written out in full. That each move is put in the right part and
-  run, with the right count, is only tested.
+- **Moves.** The strand that's picked up goes over and under exactly the strands that the move says, in
+  order, and nothing else crosses. A move that has been understood is refused exactly when it would run
+  off the edge. A hand that heads for a named strand passes that strand last. Keeping track of where it
+  sets off from is only tested.
+- **Step numbers.** If the words after a step number make a move, the line is read as that move or
+  refused. Likewise, a move that begins with its strand's number, such as `2 from left over 2`, is read
+  as that move or refused. This doesn't cover a move with a mistake in it, which a bare number can hide:
+  `left over 1 back under 2` runs off the edge, but `4 left over 1 back under 2` moves strand 4 of five.
+  Finding the number, which lines are refused, and that the picture and the report come out the same,
+  are only tested.
+- **Runs.** A run makes the same crossings as its moves written out in full, and counts as the same
+  number of moves and crossings.
 - **Canceling** only strikes out pairs that immediately undo each other, and leaves no such pair. No
   strand ends up in another place, and no twist is lost, added or flipped.
 - **Packing** leaves each strand going over and under the same strands, in the same order, and never
   puts two crossings that share a strand in one row.
 - **The color repeat** brings every color back to where the set-up left it, and no fewer cycles do.
-  Telling which color a name stands for is only tested.
-- **Loose strands.** The search looks at just the crossings that are left in the middle of a plait of
-  any length. It finds that the plait holds together exactly when, by those crossings, no set of
-  strands can be lifted off the rest, and it finds each group, each loose layer with its depth, and
-  the main weave. This is about which strand goes over which, so it has the limit that's given above.
-  Below a set-up, each ribbon lies over and under others just as the strand in its new place would
-  with no set-up. The finish plays no part.
+- **Loose strands.** The plait is found to hold together exactly when no set of strands can be lifted
+  off the rest. Each separate group is found, and each loose layer, with whether it lies above, between
+  or beneath. The largest set of strands that hold each other isn't counted as loose, unless there's a
+  tie. All this goes by which strand lies over which in the middle of a long plait, after canceling, so
+  it misses a strand that only comes free by sliding, as in the untwisted rope above. A set-up changes
+  only which ribbons are named, and the finish plays no part.
 - **The plait** that's handed to the drawing and the report is made of those answers: its rows are the
   pattern's own set-up, cycles and finish, canceled and packed, with no undoing pair left, even at a
   join. It has as many cycles as `--cycles` asks for, or else a whole number of color repeats. Working
@@ -198,18 +201,21 @@ Proved, for three to twelve strands and any moves:
 - **The limit.** No plait is worked out that has more than 50,000 crossings before canceling, and with
   `--cycles` no other is refused. That the default length is refused only when it's too long, and that
   a refusal is prompt, are only tested.
-- **Saving** comes only after the pattern has been read without a mistake, its plait is within the
-  limit, and `--out` has been seen to be no ordinary file, an empty one or one that begins with `<svg`.
-  No other file is saved. What another program puts there between that look and the end of the save
-  isn't guarded. That those files do get written, and the exit code for the rest, are only tested.
+- **Saving.** Nothing is saved if the pattern is refused or its plait is too long, and no file is saved
+  but the one that `--out` names. An existing ordinary file is replaced only after it has been seen to be
+  empty or to begin with `<svg`, whichever program made it. What another program puts there between that
+  look and the end of the save isn't guarded. That the picture does get saved, and the exit codes, are
+  only tested.
 
-The proofs are about runs that don't crash or run out of memory. Indexes and sums are checked as the
-program runs, and so is that every crossing still lies between two of the plait's strands after canceling
+The proofs hold as long as the program doesn't crash or run out of memory. Indexes and sums are checked
+as it works, and so is that every crossing still lies between two of the plait's strands after canceling
 and packing.
 
 Only tested:
-- Reading a pattern. Moves in many wordings are compared with a model of a hand on a row of strands.
-  Every arrangement of up to six headings, moves, run openings and `end`s is compared with the rules.
+- Reading a pattern: what a move's words mean, which color a name stands for, each run's count, and that
+  every move is kept, in order, in the right part and run. Moves in many wordings are compared with a
+  model of a hand on a row of strands. Every arrangement of up to six headings, moves, run openings and
+  `end`s is compared with the rules.
 - The drawing. The tests read the SVG that the command saves, follow each ribbon from tag to tag in the
   plait and in every step, and compare the one that's seen at each crossing with what the hands did.
   They also read which steps each run's bar stands beside. They use their own reader of SVG, and not a
