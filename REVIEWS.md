@@ -39,3 +39,60 @@ These limits are already settled, and I saw each of them again:
 - The rope that's twisted and untwisted gets "Every strand is woven in."
 - `Take 2 from the left over two.` moves just the second strand.
 - `--out` replaces any file that begins with `<svg`, even a drawing that this program didn't make.
+
+## 2027-01-08, at 787f0a9 (a second look at the same code)
+
+**Two bugs found.** In each, a strand that the line doesn't name is moved, with exit 0. That breaks rule 1
+in NOTES.md, and is the kind of fault that two earlier tickets asked to have refused.
+
+### Bugs
+1. **"Second, take the strand…" moves the second strand.** This is the everyday plait, with its steps
+   counted in words:
+
+       colors: crimson, gold, teal
+       First, take the strand from the right over one.
+       Second, take the strand from the left over one.
+
+   - Right answer: a refusal with exit 1, or else the everyday plait, which repeats after 3 cycles and
+     has every strand woven in. "Second" comes before "take", so it counts the step and can't name a
+     strand. The same move is refused with no number, and after `2.` or `2`, as NOTES.md says.
+   - What it did: it drew step 2 as "Take the second strand from the left to the right over one", and
+     reported that both crossings cancel, a repeat of 1 cycle, and three loose strands.
+   - `2, Take the strand from the left over one.` moves strand 2 as well. On six strands, `Third, take
+     the strand from the left under two.` moves strand 3.
+2. **"The one to the right" moves the leftmost strand.**
+
+       colors: crimson, gold, teal
+       Take the leftmost strand over one.
+       Take the one to the right over one.
+
+   - Right answer: a refusal with exit 1, or else the everyday plait. "The one" stands for "the strand"
+     here, and isn't a number. `Take the strand to the right over one.` is refused, and so is `Take the
+     one on the right over one.`
+   - What it did: it drew step 2 as "Take the leftmost strand over one", and reported a repeat of 1 cycle,
+     with strand 3 loose.
+
+### For the owner to decide
+The four questions above are still open. These two are new:
+
+5. **A comma after a number makes it a strand.** `2 right over 1` is refused as unclear, but
+   `2, right over 1` and the CSV row `2,right over 1` move strand 2, with exit 0. A comma isn't one of
+   a step number's marks, so README.md allows this. Should they be refused too?
+6. **An unusual line break after a comment or a title hides the next move.** Some editors show a lone
+   carriage return, a vertical tab or U+2028 as a new line. After `# The first half` and one of those,
+   `left over 1` is part of the comment, and the other moves are drawn with exit 0. After `title:`, a
+   carriage return or U+2028 loses the move in the same way. Should such a break end the line, or be refused?
+
+### What else I tried
+On the built program, and with nothing wrong:
+- 1,500 random recipes, made to cancel within cycles, between them and at the joins, against a model of my
+  own. They agreed on both counts of canceled crossings, on the default length, and on the row, place and
+  top of every crossing in the plait's SVG.
+- All 148 CSS color names and about 130 codes, against Chromium. Only an absurd `oklch` got another color.
+- 183 sheets measured in Chromium, some with long, all-capital, Cyrillic, Hebrew or Japanese titles. No
+  text is cut off, or overlaps other text or a ribbon. I also looked at black on black and white on white.
+- About 90 more wordings, markup and control characters in titles, UTF-16, and a pattern given twice.
+- `--out` with `..` after a link, a file or a missing folder, with a trailing slash, and with very long
+  or non-UTF-8 names. A save that fails partway leaves the old picture. Odd `--cycles`, repeated options,
+  and closed or full standard streams.
+- One move of 50,000 passes, 10,000 runs, a 1 MB title and a million comments: about 2 s at most.
