@@ -264,6 +264,24 @@ test "digits, \"one\" and a number after \"strand\" each pick up one strand" wit
   })
 }
 
+test "a number that counts the step doesn't pick the strand" with scenarios {
+  (moves, number) = each(
+    (
+      "Take the rightmost strand over one.\nSecond, take the strand from the left over one.",
+      "second",
+    ),
+    ("left over 1\n2, Take the strand from the left over one.", "2"),
+    ("left over 1\n2,right over 1", "2"),
+  )
+
+  with_tool(() => {
+    expect refusal(3, moves)
+      == "braid: line 3: \"{number}\" could count the step or name a strand: write a step number as in \"2. Take the leftmost strand\", or name the strand as in \"Take strand 2 from the left\"\n"
+    expect run_moves(3, "2. Take the leftmost strand over one.").exit_code == 0
+    expect run_moves(3, "Take strand 2 from the left over one.").exit_code == 0
+  })
+}
+
 test "the report counts a run's moves as often as they're made" with scenarios {
   moves = """
     3 times:
