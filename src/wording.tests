@@ -338,6 +338,45 @@ test "a number in digits picks up one strand" {
   expect made(12, "{number} from {side.name} over 1") == (meant, [(meant - side.step, true)])
 }
 
+test "a number that's set apart before a move is a step number, or the line is refused" {
+  (number, side) = (each(1..=12), each(Side.all).name)
+  endings: List<Text> = [
+    "strand from the {side} over one",
+    "take the ribbon from the {side} over one",
+    "to the {side} over one",
+    "{side} over one",
+    "{side}most strand over one",
+    "over strand 3",
+  ]
+
+  for mark in [",", " ,", " take", " Bring", " the", " and", " then"] {
+    for move in endings.map(ending => "{mark} {ending}") {
+      for written in ["{number}", Text(spelled[number]), Text(nth[number - 1])] {
+        for opening in ["3. ", "Step 3 ", "3 ", "And ", "then ", "And then, ", "3) Then "] {
+          expect made(12, "{opening}{written}{move}") is none
+        }
+
+        // Only digits and a space make a step number. Before a comma, the line may be refused too.
+        read_as = made(12, "{written}{move}")
+        is_step_number = written == "{number}" and mark != ","
+        meant = if is_step_number { made(12, "1.{move}") } else { none }
+        expect read_as == meant or (mark == " ," and read_as is none)
+      }
+    }
+  }
+}
+
+test "a number that opens a move names the strand, if it isn't set apart" {
+  (number, side) = (each(2..=11), each(Side.all))
+  meant = if side is :left { number - 1 } else { 12 - number }
+  for opening in ["", "3. ", "Then "] {
+    for pickup in ["{number}", Text(nth[number - 1]), "{nth[number - 1]} strand"] {
+      expect made(12, "{opening}{pickup} from the {side.name}, then over one.")
+        == (meant, [(meant - side.step, true)])
+    }
+  }
+}
+
 test "the words for a direction never change which strand is picked up" {
   (number, side) = (each(2..=5), each(Side.all))
   (to, from) = (side.name, side.opposite().name)
