@@ -61,3 +61,8 @@
 - A bare number that's followed by `take`, `bring`, `the`, `and` or `then` is a step number. So
   `2 Take the strand from the right over one.` is refused, as it would be without the 2.
 - If a line that begins like `2 right` can be made neither way, the message takes the 2 for a step number.
+- A number that's followed by a space and then a comma can still be a step number, as in
+  `2 , Take the leftmost strand over one.` It never names the strand, and `2 , right over 1` is refused
+  just as `2 right over 1` is.
+- A number still opens a move after any run of `and`, `then` and commas, so `And then, second, take…` is
+  refused.

@@ -113,6 +113,12 @@ Before `left` or `right` it could be either. If the line can be made both ways, 
 it's refused: write `2. right over 1` for the rightmost strand, or `strand 2 right over 1` for the second.
 Otherwise it's read the one way that works, so `1 left over 1` is step 1, since strand 1 can't go left.
 
+Apart from its step number, a move can't open with a number that's followed by a comma, `take`, `bring`,
+`the`, `and` or `then`, since that number may only count the step. It makes no difference whether it's in
+digits, spelled or an ordinal, or comes after a step number or an opening `and` or `then`. So `Second,
+take the strand from the left over one.` and `2,right over 1` are refused. Write `2.` for a step number,
+or name the strand as in `Second strand from the left over one.` or `strand 2 right over 1`.
+
 ### A set-up and a finish
 
     title: Six-strand loaf

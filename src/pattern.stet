@@ -212,8 +212,10 @@ fn parse_numbered(text: Str, numbered: Numbered, strands: StrandCount, line: Int
   }
 
   if numbered.is_bare {
-    is_move_as_it_stands = as_move(text, strands, line) is not none
-    if is_move_as_it_stands and as_move(numbered.rest, strands, line) is not none {
+    // "2 , right over 1" is no move as it stands, but its 2 may be meant for a strand all the same.
+    may_name_strand = as_move(text, strands, line) is not none
+      or (numbered.rest.starts_with(",") and as_move("strand {text}", strands, line) is not none)
+    if may_name_strand and as_move(numbered.rest, strands, line) is not none {
       number = numbered.digits
       fail Mistake {
         line,
@@ -222,7 +224,7 @@ fn parse_numbered(text: Str, numbered: Numbered, strands: StrandCount, line: Int
     }
 
     role = phrases.role_of_number_before(numbered.rest)
-    if role is :strand or (role is :either and is_move_as_it_stands) {
+    if role is :strand or (role is :either and may_name_strand) {
       return parse_step(text, strands, line)
     }
   }

@@ -7,6 +7,7 @@ pub type PhraseError =
   | no_such_strand(number: Int, strands: Int)
   | no_direction
   | nothing_to_go_back_from
+  | may_count_step(number: Text)
   | several_strands(plural: Text)
   | may_be_count(number: Text)
   | side_before_noun(side: Text, noun: Text)
@@ -27,6 +28,7 @@ pub fn PhraseError.message(self) -> Text {
       "there's no strand {number}, since they go from 1 to {strands}"
     :no_direction => "say which way an inner strand goes, as in \"to the left over one\""
     :nothing_to_go_back_from => "a strand can't go \"back\" before it has moved"
+    :may_count_step(number) => "\"{number}\" could count the step or name a strand: write a step number as in \"2. Take the leftmost strand\", or name the strand as in \"Take strand 2 from the left\""
     :several_strands(plural) =>
       "a move takes one strand, so \"{plural}\" can't come before its first \"over\" or \"under\""
     :may_be_count(number) => "\"{number}\" could be a count, but a move takes one strand: to name it, put \"strand\" straight before its number, as in \"strand two from the right\""
@@ -150,6 +152,15 @@ fn place_from(side: Side, number: Int, strands: StrandCount) -> Int {
   if side is :left { number - 1 } else { strands - number }
 }
 
+// Refuses a number that may only count the step, as in "Second, take the strand from the left".
+fn check_opening(texts: [Text]) {
+  start = texts.find_where(word => word is not "and" | "then" | ",") else return
+  [first, next, ..] = texts[start..] else return
+  if strand_number(first) is not none and fillers.has(next) {
+    fail PhraseError.may_count_step(first)
+  }
+}
+
 // Refuses the ways of picking up that would be read as another strand, such as "two from the left",
 // "the second right strand" and "the second right".
 fn check_pickup(texts: [Text]) {
@@ -252,6 +263,7 @@ pub fn parse(phrase: Str, strands: StrandCount) -> Move {
   claim if succeeds { 0 <= result.start < strands }
 
   texts = split_words(phrase)
+  check_opening(texts)
   check_pickup(texts)
 
   var words = Words(texts), legs = List<Leg>()

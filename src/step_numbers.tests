@@ -106,11 +106,16 @@ test "a bare number still names a strand where the rest is no move" {
     "to the right over 1",
     "over strand 4",
     "strand from the right over 1",
-    ", to the left over 1",
+    "strand, to the left over 1",
     "right over strand 5",
   )
 
   expect read("2 {words}") == pattern.parse("{five}strand 2 {words}")
+}
+
+test "but not before a comma" {
+  words = each("to the left over 1", "from left over 2", "right over strand 5")
+  expect complaint("{five}2 , {words}").starts_with("line 2: \"2\" could count the step")
 }
 
 test "a bare number before a side is a step number if that strand can't make the move" {
@@ -161,8 +166,11 @@ test "a number never turns one move into another, whether it's meant for a step 
   set_time_limit(120s)
   number = each(1..=6)
   for words in short_lines() {
-    // "Take" changes no move, and keeps a 2 at the start of these words from being a step number.
-    (as_step, as_strand) = (read("Take {words}"), read("strand {number} {words}"))
+    // "Take" keeps a 2 at the start of these words from being a step number. It changes no move,
+    // except that one whose opening number is set apart would no longer be refused.
+    is_set_apart = ["2 ,", "2 take"].any(opening => words.trim_prefix(", ").starts_with(opening))
+    as_step = if is_set_apart { none } else { read("Take {words}") }
+    as_strand = read("strand {number} {words}")
     bare = read("{number} {words}")
     expect read("{number}. {words}") == as_step
     if as_step is not none {
