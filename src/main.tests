@@ -282,6 +282,17 @@ test "a number that counts the step doesn't pick the strand" with scenarios {
   })
 }
 
+test "the one to the right is refused, with wordings that work" with scenarios {
+  move = each("Take the one to the right over one.", "Take one strand to the right over one.")
+  with_tool(() => {
+    expect refusal(3, "Take the leftmost strand over one.\n{move}")
+      == "braid: line 3: \"one\" could mean any strand here: write \"strand one\", \"the leftmost strand\" or \"the rightmost strand\"\n"
+    for pickup in ["strand one", "the leftmost strand", "the rightmost strand"] {
+      expect run_moves(3, "Take {pickup} over one.").exit_code == 0
+    }
+  })
+}
+
 test "the report counts a run's moves as often as they're made" with scenarios {
   moves = """
     3 times:
