@@ -262,6 +262,8 @@ fn links() -> List<Text> {
   small.flat_map(a => small.flat_map(b => small.map(c => "{a}{b}{c}")))
 }
 
+fn ends_with_noun(words: Str) -> Bool { Noun.all.any(noun => words.ends_with(noun.name)) }
+
 table Opening | words: Str {
   bare        | ""
   article     | "Take the"
@@ -308,7 +310,7 @@ table Way   | words: Str {
   with_noun | " strand from the SIDE"
 }
 
-test "a spelled number that could count strands is refused, and any other is read as its digits" (
+test "a spelled number that plainly names a strand is read as its digits, and any other is refused" (
   strands: StrandCount,
   pick: u8,
   side: Side,
@@ -317,11 +319,21 @@ test "a spelled number that could count strands is refused, and any other is rea
   number = Int(pick) % strands + 1
   rest = "{way.words.replace("SIDE", side.name)} over one."
   for link in links() {
-    could_count = number > 1 and not Noun.all.any(noun => link.ends_with(noun.name))
+    names_strand = ends_with_noun(link) or (number == 1 and way is :counted | :with_noun)
 
     // The "1." keeps digits that begin the move from being a step number.
     expect made(strands, "{link} {spelled[number]}{rest}")
-      == if could_count { none } else { made(strands, "1. {link} {number}{rest}") }
+      == if names_strand { made(strands, "1. {link} {number}{rest}") } else { none }
+  }
+}
+
+test "\"one\" picks a strand only as its number, or when it's counted from a side" {
+  (opening, side) = (each("Take", "Take the", "Take strand", "the ribbon"), each(Side.all))
+  for link in links() {
+    rest = "{link} {side.name} over strand 3."
+    is_counted = [" from", " strand from", " ribbon from"].any(words => link.starts_with(words))
+    expect made(5, "{opening} one{rest}")
+      == if ends_with_noun(opening) or is_counted { made(5, "{opening} 1{rest}") } else { none }
   }
 }
 
