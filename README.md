@@ -70,8 +70,12 @@ or `right` between the number and the word `strand` or `ribbon`. For "the second
 
 In a pick-up, a spelled number from `two` to `twelve` has to come straight after `strand` or `ribbon`.
 "Take two from the left" could mean two strands, so it's refused: for the second one, write `Take strand
-two from the left`. `Take one from the right` works. **A number in digits in a pick-up always names one
-strand, and is never a count,** so `2 from left over 2` moves just the second strand.
+two from the left`. **A number in digits in a pick-up always names one strand, and is never a count,** so
+`2 from left over 2` moves just the second strand.
+
+A spelled `one` in a pick-up has to come straight after `strand` or `ribbon`, or straight before `from`,
+`strand from` or `ribbon from`. So `Take strand one to the right` and `Take the one from the right` work,
+but "Take the one to the right" and "Take one strand to the right" are refused.
 
 An ordinal can't be followed by a bare `left` or `right`, even after a comma. For "the second right",
 write `the second from the right` to count from that side, or `the second to the right` for a direction.

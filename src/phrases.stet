@@ -10,6 +10,7 @@ pub type PhraseError =
   | may_count_step(number: Text)
   | several_strands(plural: Text)
   | may_be_count(number: Text)
+  | vague_one
   | side_before_noun(side: Text, noun: Text)
   | side_after_ordinal(ordinal: Text, side: Text)
   | right_to_left
@@ -32,6 +33,7 @@ pub fn PhraseError.message(self) -> Text {
     :several_strands(plural) =>
       "a move takes one strand, so \"{plural}\" can't come before its first \"over\" or \"under\""
     :may_be_count(number) => "\"{number}\" could be a count, but a move takes one strand: to name it, put \"strand\" straight before its number, as in \"strand two from the right\""
+    :vague_one => "\"one\" could mean any strand here: write \"strand one\", \"the leftmost strand\" or \"the rightmost strand\""
     :side_before_noun(side, noun) => "\"{side}\" can't come between the number and \"{noun}\": pick the strand as in \"second from the right\""
     :side_after_ordinal(ordinal, side) => "\"{ordinal} {side}\" could mean two things: write \"{ordinal} from the {side}\" to count from that side, or \"{ordinal} to the {side}\" for a direction"
     :right_to_left =>
@@ -161,8 +163,13 @@ fn check_opening(texts: [Text]) {
   }
 }
 
+// Whether the words after a number go on "from", "strand from" or "ribbon from".
+fn counts_from_side(after: [Text]) -> Bool {
+  after is ["from", ..] or (after is [noun, "from", ..] and nouns.has(noun))
+}
+
 // Refuses the ways of picking up that would be read as another strand, such as "two from the left",
-// "the second right strand" and "the second right".
+// "the one to the right", "the second right strand" and "the second right".
 fn check_pickup(texts: [Text]) {
   first_pass = texts.find_where(word => Level.from_name(word) is not none) else return
   pickup = texts[..first_pass]
@@ -173,10 +180,12 @@ fn check_pickup(texts: [Text]) {
   // "From left to right" picks the same strand whether it's a direction or the side to count from.
   if pickup.join(" ").contains("from right to left") { fail PhraseError.right_to_left }
 
-  // "One" picks the same strand whether it's a count or a place.
   for at, word in pickup {
-    follows_noun = at > 0 and nouns.has(pickup[at - 1])
-    if cardinals[1..].has(word) and not follows_noun { fail PhraseError.may_be_count(word) }
+    if at > 0 and nouns.has(pickup[at - 1]) { continue }
+    if cardinals[1..].has(word) { fail PhraseError.may_be_count(word) }
+
+    // "One from the right" is the same strand whether "one" is a count, a place or just "strand".
+    if word == "one" and not counts_from_side(pickup[at + 1..]) { fail PhraseError.vague_one }
   }
 
   number_at = pickup.find_where(word => strand_number(word) is not none) else return
