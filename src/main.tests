@@ -7,7 +7,7 @@ import ./cancel
 import ./crossings { Crossing, Side, StrandCount, starting_order }
 import ./helpers { stories, times }
 import ./loose
-import ./viewer { Seen, barred_steps, look_at, palette }
+import ./viewer { Seen, barred_steps, captions, look_at, palette }
 
 const three = "colors: red, gold, teal\nleft over 1\nright over 1\n"
 
@@ -343,6 +343,43 @@ test "the six-strand loaf repeats after one cycle, and is woven" with scenarios 
         Every strand is woven in.
 
         """,
+    }
+  })
+}
+
+test "the loaf's captions set each strand apart from its direction, and can be pasted"
+    with scenarios {
+  named: List<Text> = [
+    "Take strand 6 over strand 1.",
+    "Take strand 2 over strand 6.",
+    "Take strand 1 over strand 3.",
+    "Take strand 5 over strand 1.",
+    "Take strand 6 over strand 4.",
+  ]
+
+  worded: List<Text> = [
+    "Take the rightmost strand over five.",
+    "Take the second strand from the left, and bring it to the right over four.",
+    "Take the leftmost strand over two.",
+    "Take the second strand from the right, and bring it to the left over four.",
+    "Take the rightmost strand over two.",
+  ]
+
+  top = "title: Six-strand loaf\ncolors: crimson, crimson, crimson, ivory, ivory, ivory"
+  with_tool(() => {
+    for moves in [named, worded] {
+      loaf = "{top}\nset-up:\n{moves[0]}\ncycle:\n{moves[1..].join("\n")}\n"
+      expect run_command("- -o p.svg", input: loaf) == CommandResult {
+        stderr: """
+          The set-up is 1 move, and makes 5 crossings.
+          One cycle is 4 moves on 6 strands, and makes 12 crossings.
+          The colors repeat after 1 cycle.
+          Every strand is woven in.
+
+          """,
+      }
+
+      expect captions(read_file("p.svg") else panic("the sheet is saved")) == worded
     }
   })
 }

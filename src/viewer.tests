@@ -39,8 +39,24 @@ data Tag { center: Point, color: Text, number: Int }
 // An upright bar, from its top right corner down.
 data Bar { corner: Point, height: F64 }
 
+// A line of words, and the room that it takes in a wide font. `braids` were drawn before it.
+data Label { words: Text, size: F64, top_left: Point, bottom_right: Point, braids: Int }
+
+fn Label.touches(self, top_left: Point, bottom_right: Point) -> Bool {
+  top_left.x < @bottom_right.x
+    and @top_left.x < bottom_right.x
+    and top_left.y < @bottom_right.y
+    and @top_left.y < bottom_right.y
+}
+
 // `shapes` are in the order that they're painted, and `braids` has the tags of each braid.
-data Sheet { shapes: List<Shape>, braids: List<List<Tag>>, bars: List<Bar> }
+data Sheet {
+  shapes: List<Shape>,
+  braids: List<List<Tag>>,
+  bars: List<Bar>,
+  labels: List<Label>,
+  size: Point,
+}
 
 table known_attributes(element: Str) -> Str {
   "svg"    => "xmlns width height viewBox font-family"
@@ -103,6 +119,15 @@ fn trace_outline(outline: Str, origin: Point) -> List<Point> {
   points
 }
 
+fn Element.label(self, origin: Point, braids: Int) -> Label {
+  size = @number("font-size")
+  width = F64(@words.char_count()) * size * 0.55
+  x = if @attributes.has("text-anchor") { @number("x") - width / 2.0 } else { 0.0 }
+  top_left = origin + Point { x, y: @number("y") - size }
+  bottom_right = top_left + Point { x: width, y: size * 1.25 }
+  Label { words: @words, size, top_left, bottom_right, braids }
+}
+
 // What an element takes from the groups around it.
 data Setting { origin: Point, is_filled: Bool }
 
@@ -114,6 +139,7 @@ fn Sheet.read(svg: Str) -> Sheet {
   expect numbers(page.text("viewBox")) == [0.0, 0.0, width, height]
 
   var shapes = List<Shape>(), braids = List<List<Tag>>(), bars = List<Bar>()
+  var labels = List<Label>()
   var groups: List<Setting> = [Setting { origin: Point { x: 0.0, y: 0.0 }, is_filled: true }]
   for at, element in elements[3..] {
     around = groups[groups.size - 1]
@@ -153,13 +179,13 @@ fn Sheet.read(svg: Str) -> Sheet {
         corner = around.origin + Point { x: element.number("width"), y: 0.0 }
         bars.push(Bar { corner, height: element.number("height") })
       }
-      "text" => {}
+      "text" => labels.push(element.label(around.origin, braids.size))
       else => panic("{element.name} isn't known")
     }
   }
 
   expect groups.is_empty()
-  Sheet { shapes, braids, bars }
+  Sheet { shapes, braids, bars, labels, size: Point { x: width, y: height } }
 }
 
 // Twelve colors that are far enough apart for a sheen to be told from another ribbon.
@@ -252,4 +278,36 @@ pub fn barred_steps(svg: Str) -> List<List<Int>> {
 
     steps
   })
+}
+
+// Whether all of a label is on the page, and it touches nothing but itself.
+fn Sheet.shows_clearly(self, label: Label) -> Bool {
+  is_on_page = 0.0 <= label.top_left.x
+    and label.bottom_right.x <= @size.x
+    and 0.0 <= label.top_left.y
+    and label.bottom_right.y <= @size.y
+  touches_shape = @shapes.any(shape => {
+    reach = Point { x: shape.reach, y: shape.reach }
+    shape.points.any(point => label.touches(point - reach, point + reach))
+  })
+
+  touches_bar = @bars.any(bar => {
+    label.touches(
+      bar.corner - Point { x: 10.0, y: 0.0 },
+      bar.corner + Point { x: 0.0, y: bar.height },
+    )
+  })
+
+  is_on_page
+    and not touches_shape
+    and not touches_bar
+    and @labels.count(other => label.touches(other.top_left, other.bottom_right)) == 1
+}
+
+// The small print below each step. None of it may be cut off, or overlap anything.
+pub fn captions(svg: Str) -> List<Text> {
+  sheet = Sheet.read(svg)
+  lines = sheet.labels.filter(label => label.braids > 1 and label.size == 15.0)
+  for line in lines { expect sheet.shows_clearly(line) }
+  lines.chunks_by(line => line.braids).map(caption => caption.map(line => line.words).join(" "))
 }
