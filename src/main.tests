@@ -717,6 +717,26 @@ test "step numbers change neither the picture nor the report" (
   })
 }
 
+test "each caption names one side at a time, and makes the same sheet when it's pasted" (
+  recipe: Recipe,
+) with scenarios {
+  set_time_limit(120s)
+  source = recipe.source(false)
+  with_tool(() => {
+    result = run_command("- --cycles 2", input: source)
+    var unused = captions(result.stdout), pasted = ""
+    for clause in unused.join(",").split(',') {
+      expect clause.count("left") + clause.count("right") <= 1
+    }
+
+    for line in source.lines() {
+      pasted.add(if line.starts_with("strand") { "{unused.remove(0)}\n" } else { "{line}\n" })
+    }
+
+    expect unused.is_empty() and run_command("- --cycles 2", input: pasted) == result
+  })
+}
+
 // The SVG of the first braid on a sheet, with its tags.
 fn plait_in(svg: Str) -> Text {
   (_, some(rest)) = svg.cut_text("<g fill=\"none\">") else panic("there's a braid")

@@ -1,6 +1,6 @@
 import ./helpers { pattern_of, with_ends, word }
 import ./pattern
-import ./viewer { barred_steps }
+import ./viewer { barred_steps, captions }
 
 // The words in a picture, in the order that they're drawn.
 fn texts(svg: Str) -> List<Text> {
@@ -127,4 +127,16 @@ test "only the parts that a pattern names have a heading" {
   headings = ["Set-up", "Cycle", "Finish"]
   expect words_with_ends([], []).filter(words => headings.has(words)) == ["Cycle"]
   expect not texts(drawn("colors: red, gold, teal\nleft over 1")).any(words => headings.has(words))
+}
+
+test "no caption is cut off or overlaps anything, whichever strand goes which way" {
+  strands = each(3..=12)
+  var lines: List<Text> = ["colors: red{", red".repeat(strands - 1)}", "set-up:", "2 times:"]
+  for number in 2..=strands {
+    lines.push("strand {number} to the left under {number - 1} back over {strands - 1}")
+    lines.push("strand {number - 1} to the right under 1")
+  }
+
+  wanted = pattern.parse("{lines.join("\n")}\nend\ncycle:\nstrand 2 to the left over 1")
+  expect captions(draw(wanted, Plait.of(wanted, 1))).size == 2 * strands - 1
 }
