@@ -26,6 +26,7 @@
 11. The right ribbon is called loose, wherever the set-up moved it.
 12. No picture is written of a plait that has more than 50,000 crossings before canceling.
 13. A step number never changes the picture or the report that's made.
+14. Every caption, pasted as a move, makes the move that it pictures.
 
 ## Other rules
 - "The second from the right strand" is refused, though its meaning is plain, since it has "right"
@@ -43,7 +44,8 @@
   layer or dashed, so a woven plait on top of one stray strand is reported as that strand lying
   beneath. If two sets tie for largest, every strand is loose.
 - Step pictures show each move as the hand makes it, with nothing canceled. Their captions are the
-  program's own wording of the move, to show how it was understood.
+  program's own wording of the move, to show how it was understood. No caption is cut off or overlaps
+  anything.
 - Without `--cycles`, the plait has the fewest whole color repeats that give it 18 rows of crossings,
   not counting the set-up, the finish or those that cancel between cycles.
 - Each crossing is packed as high as it can go, so of two separate groups, the one with fewer

@@ -53,6 +53,7 @@ unless you add the headings or runs that are described below.
 | take an outer strand inward | `Take the leftmost strand over two and under one.`, or just `left over 2 under 1` |
 | take an inner strand away from a side | `Take the second strand from the right over one.` |
 | choose the direction | `Take strand 3 to the left under two.` |
+| set the direction apart | `Take the third strand from the right, and bring it to the left over one.` |
 | turn around partway | `Take the leftmost strand under two and back over one.` |
 | name the strand that's crossed | `Take strand 4 over strand 2.`, or `ribbon 4 over ribbon two` |
 
@@ -93,6 +94,10 @@ A direction that could be a second strand is refused too, as in `and the right`,
 
 A move numbers the strands from the left, as they lie when that move begins. The report and the tags
 in the pictures number them by where they started, before any set-up.
+
+Each step's caption is the program's own wording of the move, and can be pasted as a move. An inner
+strand's sets the direction apart: "Take the third strand from the left, and bring it to the left over
+one." `it` is read only in `bring it to`, straight after the pick-up.
 
 ### Step numbers
 

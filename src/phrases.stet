@@ -135,6 +135,15 @@ fn Words.named_strand(edit self) -> Int? {
   number
 }
 
+// Reads "bring it to" as "bring to". That's only safe straight after the pick-up, since a later
+// "it" could be a strand that's been passed.
+fn Words.skip_pronoun(edit self) {
+  lead = @lead()
+  if lead.last() == "bring" and @left.get(1) == Word { text: "to", lead: [] } and @skip("it") {
+    @left[0].lead = lead
+  }
+}
+
 fn position_in(names: [Text], word: Str) -> Int? { try names.find_where(name => name == word) + 1 }
 
 pub fn cardinal(word: Str) -> Int? { word.parse_digits(10) else position_in(cardinals, word) }
@@ -277,6 +286,8 @@ pub fn parse(phrase: Str, strands: StrandCount) -> Move {
 
   var words = Words(texts), legs = List<Leg>()
   (start, first_heading) = read_strand(edit words, strands)
+  words.skip_pronoun()
+
   var place = start, followed = 0  // The hand is at `place` after the first `followed` legs.
   loop {
     written = read_direction(edit words, legs)
@@ -306,7 +317,7 @@ pub fn describe(move: Move, strands: StrandCount) -> Text {
   var sentence = "Take the {strand_name(move.start, strands)}"
   for at, leg in move.legs {
     if at == 0 {
-      if 0 < move.start < strands - 1 { sentence.add(" to the {leg.toward.name}") }
+      if 0 < move.start < strands - 1 { sentence.add(", and bring it to the {leg.toward.name}") }
     } else {
       sentence.add(if at == move.legs.size - 1 { " and" } else { "," })
       if leg.toward != move.legs[at - 1].toward { sentence.add(" back") }

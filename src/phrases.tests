@@ -25,12 +25,12 @@ test "a move can be a sentence or a shorthand" {
 
 test "a strand heads away from the side that it's counted from, until it's turned" {
   expect reworded("second from the right over 1")
-    == "Take the second strand from the right to the left over one."
+    == "Take the second strand from the right, and bring it to the left over one."
   expect reworded("4 from left over 1")
-    == "Take the second strand from the right to the right over one."
+    == "Take the second strand from the right, and bring it to the right over one."
   expect reworded("strand 5 under 4") == "Take the rightmost strand under four."
   expect reworded("strand 3 left under 2")
-    == "Take the third strand from the left to the left under two."
+    == "Take the third strand from the left, and bring it to the left under two."
   expect reworded("right under 3 back over 1 under 1 to the left over 1")
     == "Take the rightmost strand under three, back over one, under one and back over one."
 }
@@ -39,9 +39,9 @@ test "a named strand sets the direction, and a bare number is still a count" {
   expect reworded("Take strand 1 under strand 3 {each("and", "and back")} over strand 3.")
     == "Take the leftmost strand under two and back over one."
   expect reworded("second from the right over strand 5")
-    == "Take the second strand from the right to the right over one."
+    == "Take the second strand from the right, and bring it to the right over one."
   expect reworded("strand 3 left over Ribbon One, under strand 2, over 1")
-    == "Take the third strand from the left to the left over two, back under two and over one."
+    == "Take the third strand from the left, and bring it to the left over two, back under two and over one."
   expect reworded("strand 1 over {each("3", "three strands", "the three ribbons")}")
     == "Take the leftmost strand over three."
 }
@@ -85,7 +85,7 @@ test "only the words that pick up the strand are held to the singular and to the
   expect complaint("Take the left strand across two strands.")
     == "expected \"over\" or \"under\", but found \"across\""
   expect reworded("Take the second strand right over two strands, to the left under one strand.")
-    == "Take the second strand from the left to the right over two and back under one."
+    == "Take the second strand from the left, and bring it to the right over two and back under one."
 }
 
 type SmallCount = Int where 1 <= it <= 11

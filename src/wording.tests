@@ -143,6 +143,7 @@ fn pickups(strands: StrandCount, place: Int, toward: Side) -> List<Text> {
   var all: List<Text> = [
     "strand {place + 1} {toward.name}",
     "Take ribbon {spelled[place + 1]} to the {toward.name}",
+    "Take the {nth[place]} strand from the left, and bring it to the {toward.name}",
     "bring the strand {strands - place} from the right to the {toward.name}",
   ]
 
@@ -214,8 +215,24 @@ test "a move may go on speaking of the strand in hand" {
   joint = each(" ", ", ", " and ", ", then ", " and bring ", ", then take the strand ")
   expect made(5, "Take the left strand{joint}over two strands{joint}back under one")
     == (0, [(1, true), (2, true), (2, false)])
-  turn = each(" left", ", left", " to the left", ", and bring to the left,")
+  turn =
+    each(" left", ", left", " to the left", ", and bring to the left,", " and bring it to the left")
   expect made(5, "Take the third strand{turn} over one") == (2, [(1, true)])
+}
+
+test "\"it\" is refused where it could be another strand, or change which one is meant" {
+  line = each(
+    "Bring it to the left over one.",
+    "2 and bring it to the left over one.",
+    "Second, bring it to the left over one.",
+    "Take strand 2, and bring it from the right over one.",
+    "Take strand 2 and the ribbon, and bring it to the left over one.",
+    "Take strand 2, and bring it to the left strand over one.",
+    "Take strand 1 over strand 3, and bring it to the left under one.",
+    "Take strand 2, and bring it.",
+  )
+
+  expect made(5, line) is none
 }
 
 // Ways that a teacher might pick up the Nth strand from a side, and whether each has to be
