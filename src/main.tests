@@ -195,8 +195,9 @@ test "a direction after its count isn't given to the next pass" with scenarios {
 }
 
 test "going from right to left doesn't count the strand from the right" with scenarios {
+  way = each("from right to left", "from the right to the left")
   with_tool(() => {
-    expect refusal(6, "Take strand 3 from right to left over one.")
+    expect refusal(6, "Take strand 3 {way} over one.")
       == "braid: line 2: write \"to the left\" for a direction, or \"from the right\" to count from that side\n"
   })
 }
