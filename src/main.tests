@@ -294,6 +294,29 @@ test "the one to the right is refused, with wordings that work" with scenarios {
   })
 }
 
+test "wordings that are close to refused ones still work" with scenarios {
+  moves = """
+    Second strand from the left over one.
+    2 Take the leftmost strand over two.
+    Take the one from the right under one.
+    Take strand one to the right under three.
+    Take strand 3 from the right, to the left over one.
+    Take strand 3 from the left to the right under two.
+    Take one strand from the right over four.
+    """
+  with_tool(() => {
+    expect run_moves(6, moves) == CommandResult {
+      stderr: """
+        One cycle is 7 moves on 6 strands, and makes 14 crossings.
+        2 crossings cancel between cycles, so they hold nothing in.
+        The colors repeat after 5 cycles.
+        Every strand is woven in.
+
+        """,
+    }
+  })
+}
+
 test "the report counts a run's moves as often as they're made" with scenarios {
   moves = """
     3 times:

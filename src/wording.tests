@@ -427,6 +427,23 @@ test "the words for a direction never change which strand is picked up" {
   }
 }
 
+test "going from side to side counts from the right only after a comma, with or without \"the\"" {
+  (number, side, pause) = (each(2..=5), each(Side.all), each("", ","))
+  way = "from {each("", "the ")}{side.name}{pause} to {each("", "the ")}{side.opposite().name}"
+  meant = if side is :left { number - 1 } else { 6 - number }
+  is_plain = side is :left or pause == ","
+  for pickup in [
+    "{number}",
+    "Take strand {number}",
+    "1. Take ribbon {spelled[number]},",
+    "Take the {nth[number - 1]}",
+    "Take the {nth[number - 1]} strand",
+  ] {
+    expect made(6, "{pickup} {way} over one.")
+      == if is_plain { (meant, [(meant - side.step, true)]) } else { none }
+  }
+}
+
 test "a strand that's counted from a side heads away from it, on any number of strands" {
   (strands, side) = (each(3..=12), each(Side.all))
   for number in 1..=strands {
