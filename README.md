@@ -86,8 +86,12 @@ Once a strand has passed another, write a direction as `back`, `to the left` or 
 looks like a second move on the line, and is refused.
 
 A direction goes before its `over` or `under`, so `over one to the left, then under one` is refused
-unless the strand was going left anyway. `strand 3 from right to left` is refused, since `from the right`
-counts the strands from that side.
+unless the strand was going left anyway.
+
+`strand 3 from right to left` is refused, since `from the right` counts the strands from that side. So is
+`from the right to the left`, with either `the` or both, even after an ordinal. Write `to the left` for
+just a direction. `From the right, to the left`, with its comma, counts from the right, and `from the left
+to the right` needs no comma.
 
 A direction that could be a second strand is refused too, as in `and the right`, `the back strand` or
 `then take the strand to the right`. Each `over` or `under` needs its count or strand straight after it.

@@ -187,7 +187,9 @@ fn check_pickup(texts: [Text]) {
   }
 
   // "From left to right" picks the same strand whether it's a direction or the side to count from.
-  if pickup.join(" ").contains("from right to left") { fail PhraseError.right_to_left }
+  if pickup.filter(word => word != "the").join(" ").contains("from right to left") {
+    fail PhraseError.right_to_left
+  }
 
   for at, word in pickup {
     if at > 0 and nouns.has(pickup[at - 1]) { continue }

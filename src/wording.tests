@@ -140,11 +140,12 @@ test "a number that follows a noun names a strand, or is refused" {
 
 // Every way to pick up the strand at `place` and send it to one side, ready for "over" or "under".
 fn pickups(strands: StrandCount, place: Int, toward: Side) -> List<Text> {
+  pause = if toward is :left { "," } else { "" }
   var all: List<Text> = [
     "strand {place + 1} {toward.name}",
     "Take ribbon {spelled[place + 1]} to the {toward.name}",
     "Take the {nth[place]} strand from the left, and bring it to the {toward.name}",
-    "bring the strand {strands - place} from the right to the {toward.name}",
+    "bring the strand {strands - place} from the right{pause} to the {toward.name}",
   ]
 
   if place == 0 or place == strands - 1 {
