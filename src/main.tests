@@ -544,6 +544,30 @@ test "a mistake on a numbered line is reported with the line of the pattern" wit
   })
 }
 
+test "an unusual line break after a title or a comment hides no move" with scenarios {
+  source = "colors: crimson, gold, teal\ntitle: Everyday plait\u{2028}left over 1\n# The second half\rright over 1\n"
+  with_tool(() => {
+    expect run_command("- -o p.svg", input: source) == CommandResult {
+      stderr: """
+        One cycle is 2 moves on 3 strands, and makes 2 crossings.
+        The colors repeat after 3 cycles.
+        Every strand is woven in.
+
+        """,
+    }
+  })
+}
+
+test "a message counts every kind of line break" with scenarios {
+  source = "colors: crimson, gold, teal\r\n# two\u{b}# three\u{c}# four\u{85}# five\u{2029}left over 1\r# seven\u{2028}right over 3\n"
+  with_tool(() => {
+    expect run_command("- -o p.svg", input: source) == CommandResult {
+      exit_code: 1,
+      stderr: "braid: line 8: the strand can't go over 3, since it has 2 to its left\n",
+    }
+  })
+}
+
 test "the picture is printed or saved" with scenarios {
   with_tool(() => {
     printed = run_command("three")
