@@ -85,6 +85,63 @@ test "a mistake is reported with its line" {
     == "line 2: the strand can't go over {huge}, since it has 2 to its right"
 }
 
+table Break            | written: Str {
+  line_feed            | "\n"
+  return_and_line_feed | "\r\n"
+  lone_return          | "\r"
+  vertical_tab         | "\u{b}"
+  form_feed            | "\u{c}"
+  next_line            | "\u{85}"
+  line_separator       | "\u{2028}"
+  paragraph_separator  | "\u{2029}"
+}
+
+const every_kind_of_line: List<Text> = [
+  "\u{feff}# A comment",
+  "colors: red, tan, blue",
+  "",
+  "set-up:",
+  "title: Åland… loaf",
+  "left over 2",
+  "cycle:",
+  "2 times:",
+  "# Another",
+  "1. Take the leftmost strand over one.",
+  "2 left under 2",
+  "end",
+  "",
+  "",
+  "right over 1",
+]
+
+// Ends each line with the next of the breaks.
+fn broken(lines: [Text], breaks: [Break]) -> Text {
+  var source = ""
+  for at, line in lines {
+    source.add(line)
+
+    // A space keeps these two from being one break.
+    if source.ends_with("\r") and breaks[at] is :line_feed { source.add(" ") }
+    source.add(breaks[at].written)
+  }
+
+  source
+}
+
+fn check_breaks(breaks: [Break]) {
+  expect parse(broken(every_kind_of_line, breaks)) == parse(every_kind_of_line.join("\n"))
+  for above in 0..=every_kind_of_line.size {
+    expect complaint(broken(every_kind_of_line[..above], breaks) + "size: 3")
+      .starts_with("line {above + 1}: expected \"title:\"")
+  }
+}
+
+test "the kind of line break changes neither the pattern nor a mistake's line" {
+  check_breaks(List.filled(every_kind_of_line.size, each(Break.all)))
+}
+
+test "nor does any mix of line breaks" (breaks: [Break; 15]) { check_breaks(breaks) }
+
 test "a damaged pattern is read or refused, without a panic" (position: u16, piece: Text) {
   at = Int(position) % sample.size
   _ = complaint(sample[..at] + piece + sample[at + 1..])
