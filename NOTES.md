@@ -27,6 +27,7 @@
 12. No picture is written of a plait that has more than 50,000 crossings before canceling.
 13. A step number never changes the picture or the report that's made.
 14. Every caption, pasted as a move, makes the move that it pictures.
+15. The kind of line break never changes the picture or the report.
 
 ## Other rules
 - "The second from the right strand" is refused, though its meaning is plain, since it has "right"

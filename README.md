@@ -48,6 +48,10 @@ but the report says "Every strand is woven in."
 left to right. The title is optional. Each line after that is one move, and together they make one cycle,
 unless you add the headings or runs that are described below.
 
+A line ends at a line feed, a carriage return, a vertical tab, a form feed, U+0085, U+2028 or U+2029,
+anywhere in a pattern. A carriage return followed by a line feed is one break. Messages count lines in
+the same way.
+
 | To | Write |
 |-|-|
 | take an outer strand inward | `Take the leftmost strand over two and under one.`, or just `left over 2 under 1` |

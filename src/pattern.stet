@@ -233,13 +233,23 @@ fn parse_numbered(text: Str, numbered: Numbered, strands: StrandCount, line: Int
   parse_step(numbered.rest, strands, line)
 }
 
+// `lines` drops a byte order mark and splits at LF and CR LF, but editors break at these too.
+fn split_lines(source: Str) -> List<Str> {
+  source.lines().flat_map(line => {
+    unicode.split_where(
+      line,
+      c => c is '\r' | '\u{b}' | '\u{c}' | '\u{85}' | '\u{2028}' | '\u{2029}',
+    )
+  })
+}
+
 pub fn parse(source: Str) -> Pattern {
   claim if succeeds {
     every stage: Stage { result.part(stage).is_sound(result.strands()) }
   }
 
   var title: Text? = none, ribbons: Ribbons? = none, outline = Outline()
-  for index, untrimmed in source.lines() {
+  for index, untrimmed in split_lines(source) {
     invariant if ribbons is some(known) {
       outline.is_sound(known.size)
     } else {

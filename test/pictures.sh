@@ -74,6 +74,11 @@ write_recipe '' | awk '/^(left|right)/ { printf "%d\t", 4 + NR % 996 } { print }
 cmp plait.svg numbered.svg
 cmp report numbered.report
 
+# So it has with carriage returns in place of its line feeds.
+tr '\n' '\r' < recipe.braid | "$PROGRAM" - -o returns.svg 2> returns.report
+cmp plait.svg returns.svg
+cmp report returns.report
+
 write_recipe 'left over 1' > recipe.braid
 check_too_long recipe.braid
 
