@@ -1,14 +1,11 @@
 # Notes
 
 ## Open questions
-- **Is the 2 in `2 right over 1` a step number or a strand?** It used to send strand 2 to the right,
-  but as a step number it would move the rightmost strand. Either guess breaks a rule, 1 and 7 or else
-  13, so a line that can be made both ways is refused, and the message says to write `2.` or
-  `strand 2`. That refuses some older patterns, and some rows of a table in that shorthand.
+None.
 
 ## Rules that must always hold
 1. The strand that I name is the one that moves, and it goes over and under exactly the strands that
-   I said.
+   I said, or else the line is refused.
 2. Only crossings that undo each other are canceled, and no such pair is left.
 3. Packing the crossings never changes which strand lies on top.
 4. The color repeat is the exact smallest number of cycles that bring back the order in which the

@@ -50,7 +50,7 @@ unless you add the headings or runs that are described below.
 
 A line ends at a line feed, a carriage return, a vertical tab, a form feed, U+0085, U+2028 or U+2029,
 anywhere in a pattern. A carriage return followed by a line feed is one break. Messages count lines in
-the same way.
+the same way. A line that begins with `#` is always a comment, even `#1 Take the leftmost strand over two.`
 
 | To | Write |
 |-|-|
@@ -238,7 +238,9 @@ Only tested:
 - Reading a pattern: what a move's words mean, which color a name stands for, each run's count, and that
   every move is kept, in order, in the right part and run. Moves in many wordings are compared with a
   model of a hand on a row of strands. Every arrangement of up to six headings, moves, run openings and
-  `end`s is compared with the rules.
+  `end`s is compared with the rules, and each kind of line break with a line feed.
+- The captions: that each can be pasted as the move that it pictures, and that none is cut off or
+  overlaps anything, going by an estimate of a wide font.
 - The drawing. The tests read the SVG that the command saves, follow each ribbon from tag to tag in the
   plait and in every step, and compare the one that's seen at each crossing with what the hands did.
   They also read which steps each run's bar stands beside. They use their own reader of SVG, and not a

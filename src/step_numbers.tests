@@ -68,6 +68,10 @@ test "so is any other label" {
   expect complaint("{five}{label}{move}").starts_with("line 2: ")
 }
 
+test "a move that's numbered with # is a comment" {
+  expect read("#1 Take the leftmost strand over two.\n{move}") == pattern.parse(five + move)
+}
+
 test "only a move takes a step number" {
   other = each(
     "set-up:",
