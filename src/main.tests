@@ -950,3 +950,103 @@ test "each kind of trouble has its exit code" with scenarios {
     expect run_command("--help").stdout.contains("usage")
   })
 }
+
+test "a color's name and its code count as one color" with scenarios {
+  source = "colors: red, midnight blue, rgb(255, 0, 0), #191970\nleft over 1 under 1 over 1\n"
+  with_tool(() => {
+    expect run_command("- -o p.svg", input: source) == CommandResult {
+      stderr: """
+        One cycle is 1 move on 4 strands, and makes 3 crossings.
+        The colors repeat after 2 cycles.
+        Every strand is woven in.
+
+        """,
+    }
+  })
+}
+
+test "a report has the set-up, both kinds of canceling and a loose strand, in that order"
+    with scenarios {
+  moves = "set-up:\nTake strand 3 over strand 1.\ncycle:\nleft under 3\nleft over 1\nright under 3\nright over 1"
+  with_tool(() => {
+    expect run_moves(4, moves) == CommandResult {
+      stderr: """
+        The set-up is 1 move, and makes 2 crossings.
+        One cycle is 4 moves on 4 strands, and makes 8 crossings.
+        2 crossings cancel within the cycle.
+        2 crossings cancel between cycles, so they hold nothing in.
+        The colors repeat after 3 cycles.
+        Loose: strand 3 (teal) always lies beneath the rest.
+
+        """,
+    }
+  })
+}
+
+test "two moves cancel across an unrelated move and a comment" with scenarios {
+  moves = "left over 1\nright over 1\n#3 left over 3\nstrand 2 left over 1"
+  with_tool(() => {
+    expect run_moves(4, moves) == CommandResult {
+      stderr: """
+        One cycle is 3 moves on 4 strands, and makes 3 crossings.
+        2 crossings cancel within the cycle.
+        The colors repeat after 2 cycles.
+        Loose: 3 groups never cross each other: strand 1 (crimson); strand 2 (gold); strands 3 and 4.
+
+        """,
+    }
+  })
+}
+
+test "step numbers and strands' numbers can be mixed in one pattern" with scenarios {
+  moves = """
+    1 left over 1
+    2 right over strand 5
+    2 , Take the leftmost strand under two.
+    Two  Times :
+    title: Odd: but allowed
+    04. 2 right under 1
+    END
+    """
+  with_tool(() => {
+    expect run_moves(5, moves) == CommandResult {
+      stderr: """
+        One cycle is 5 moves on 5 strands, and makes 8 crossings.
+        The colors repeat after 5 cycles.
+        Every strand is woven in.
+
+        """,
+    }
+  })
+}
+
+test "a space and a comma don't settle whether a number is a step's or a strand's" with scenarios {
+  with_tool(() => {
+    expect refusal(3, "left over 1\n2 , right over 1")
+      .starts_with("braid: line 3: \"2\" could mean two things")
+  })
+}
+
+test "a bare number before \"from\" is a strand's, even if there's no such strand" with scenarios {
+  with_tool(() => {
+    expect refusal(5, "7 from left over 1")
+      == "braid: line 2: there's no strand 7, since they go from 1 to 5\n"
+  })
+}
+
+test "a line with several mistakes gets one message" with scenarios {
+  with_tool(() => {
+    expect refusal(5, "Take two from right to left over nine.")
+      == "braid: line 2: write \"to the left\" for a direction, or \"from the right\" to count from that side\n"
+  })
+}
+
+test "a run above the colors is refused" with scenarios {
+  source = "title: Too soon\n3 times:\ncolors: crimson, gold, teal\nleft over 1\nend\n"
+  with_tool(() => {
+    expect run_command("- -o p.svg", input: source) == CommandResult {
+      exit_code: 1,
+      stderr: "braid: line 2: the ribbons come before the moves, on a line such as \"colors: red, gold, teal\"\n",
+    }
+  })
+}

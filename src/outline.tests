@@ -46,6 +46,11 @@ test "a number before a run's count is a step number, which it can't take" {
     == "line 2: only a move takes a step number, and \"3 times:\" isn't one"
 }
 
+test "a run's count isn't a step number, even if the colon is left off" {
+  expect complaint("{three}3 times\nleft over 1\nend")
+    == "line 2: expected \"over\" or \"under\", but found \"times\""
+}
+
 test "a mistake in a run is reported with its line" {
   expect complaint(three + "left over 1\n4 times:\nright over 1")
     == "line 3: this run has no \"end\""

@@ -88,6 +88,27 @@ test "only the words that pick up the strand are held to the singular and to the
     == "Take the second strand from the left, and bring it to the right over two and back under one."
 }
 
+test "a pick-up with several mistakes is refused for the one that ranks first" {
+  (pickup, message) = each(
+    ("Two, take the strands", "\"two\" could count the step"),
+    ("Take 2 from right to left strands", "a move takes one strand, so \"strands\""),
+    ("Take two from right to left", "write \"to the left\" for a direction"),
+    ("Take two or one", "\"two\" could be a count"),
+    ("Take one or two", "\"one\" could mean any strand"),
+    ("Take the second right strand or two", "\"two\" could be a count"),
+    ("Take the second right strand", "\"right\" can't come between"),
+    ("Lift the ninth right", "\"ninth right\" could mean two things"),
+    ("Take the ninth from the top", "expected \"left\" or \"right\""),
+  )
+
+  expect complaint("{pickup} over nine.").starts_with(message)
+}
+
+test "from right to left is explained even if its first or last word runs on" {
+  pickup = each("strand 3from right to left", "strand 3 from the right to the leftmost")
+  expect complaint("{pickup} over one").starts_with("write \"to the left\" for a direction")
+}
+
 type SmallCount = Int where 1 <= it <= 11
 
 test "a described move reads back the same" (

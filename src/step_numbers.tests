@@ -158,6 +158,16 @@ test "a mistake after a bare number is explained as the number was meant" {
     == "line 2: there's no strand 7, since they go from 1 to 5"
 }
 
+test "a number that's set apart is refused even if no move follows it" {
+  expect complaint(five + each("Second,", "And then second take the strand."))
+    .starts_with("line 2: \"second\" could count the step")
+}
+
+test "a bare number is a step number if a filler follows its noun" {
+  words = each("strand and to the left over 1", "strand, and bring it to the left over 1")
+  expect complaint("{five}2 {words}").starts_with("line 2: expected a strand")
+}
+
 // Every line of up to three of these words, and then one of these endings.
 fn short_lines() -> List<Text> {
   small: List<Text> = ["", ", ", "take ", "strand ", "from ", "to ", "left ", "right ", "2 "]
