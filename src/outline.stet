@@ -1,6 +1,6 @@
 // Gathers a pattern's moves into parts and runs, a line at a time.
+import ./number_words
 import ./pattern { Mistake, Part, Passage, Pattern, Ribbons, Stage, Step, Times, max_times }
-import ./phrases
 
 data OpenPart { line: Int, stage: Stage }
 data OpenRun { line: Int, times: Times }
@@ -81,7 +81,7 @@ pub fn Outline.open_run(edit self, count: Str, line: Int) {
     }
   }
 
-  times = phrases.cardinal(count) else 0
+  times = number_words.cardinal(count) else 0
   if not (2 <= times <= max_times) {
     fail Mistake {
       line,

@@ -1,6 +1,7 @@
 // Moves in a teacher's words, such as "take the leftmost strand over two and under one".
 import ./crossings { Side, StrandCount }
 import ./moves { Count, Leg, Level, Move }
+import ./number_words { any_number, cardinal }
 
 pub type PhraseError =
   | expected(what: Text, found: Text?)
@@ -47,15 +48,6 @@ pub fn PhraseError.message(self) -> Text {
     :heads_away(number, written) => "strand {number} lies to the {written.opposite().name}, but the move says to go {written.name}"
   }
 }
-
-const cardinals: List<Text> = [
-  "one", "two", "three", "four", "five", "six", "seven", "eight", "nine", "ten", "eleven", "twelve",
-]
-
-const ordinals: List<Text> = [
-  "first", "second", "third", "fourth", "fifth", "sixth", "seventh", "eighth", "ninth", "tenth",
-  "eleventh", "twelfth",
-]
 
 // These aren't read as words, but can change what the next one means: "over strand 2" isn't
 // "over 2", and "strand 3 and the left" isn't "strand 3 left".
@@ -144,12 +136,6 @@ fn Words.skip_pronoun(edit self) {
   }
 }
 
-fn position_in(names: [Text], word: Str) -> Int? { try names.find_where(name => name == word) + 1 }
-
-pub fn cardinal(word: Str) -> Int? { word.parse_digits(10) else position_in(cardinals, word) }
-
-fn strand_number(word: Str) -> Int? { cardinal(word) else position_in(ordinals, word) }
-
 fn count(word: Str) -> Count? { Count.of(try cardinal(word)) }
 
 table outer_side(word: Str) -> Side? {
@@ -167,9 +153,7 @@ fn place_from(side: Side, number: Int, strands: StrandCount) -> Int {
 fn check_opening(texts: [Text]) {
   start = texts.find_where(word => word is not "and" | "then" | ",") else return
   [first, next, ..] = texts[start..] else return
-  if strand_number(first) is not none and fillers.has(next) {
-    fail PhraseError.may_count_step(first)
-  }
+  if any_number(first) is not none and fillers.has(next) { fail PhraseError.may_count_step(first) }
 }
 
 // Whether the words after a number go on "from", "strand from" or "ribbon from".
@@ -193,20 +177,23 @@ fn check_pickup(texts: [Text]) {
 
   for at, word in pickup {
     if at > 0 and nouns.has(pickup[at - 1]) { continue }
-    if cardinals[1..].has(word) { fail PhraseError.may_be_count(word) }
+    if number_words.spelled(word) is some(number) and number > 1 {
+      fail PhraseError.may_be_count(word)
+    }
 
     // "One from the right" is the same strand whether "one" is a count, a place or just "strand".
     if word == "one" and not counts_from_side(pickup[at + 1..]) { fail PhraseError.vague_one }
   }
 
-  number_at = pickup.find_where(word => strand_number(word) is not none) else return
+  number_at = pickup.find_where(word => any_number(word) is not none) else return
   from_number = pickup[number_at..]
   side_at = from_number.find_where(word => Side.from_name(word) is not none) else return
   if from_number[side_at..].first_where(word => nouns.has(word)) is some(noun) {
     fail PhraseError.side_before_noun(from_number[side_at], noun)
   }
 
-  if ordinals.has(from_number[0]) and from_number[1..side_at].all(word => word == ",") {
+  if number_words.ordinal(from_number[0]) is not none
+      and from_number[1..side_at].all(word => word == ",") {
     fail PhraseError.side_after_ordinal(from_number[0], from_number[side_at])
   }
 }
@@ -216,7 +203,7 @@ fn check_pickup(texts: [Text]) {
 fn read_strand(edit words: Words, strands: StrandCount) -> (Int, Side?) {
   if words.read(outer_side) is some(side) { return (place_from(side, 1, strands), side.opposite()) }
 
-  number = words.read(strand_number) else fail words.expected(
+  number = words.read(any_number) else fail words.expected(
     "a strand, such as \"leftmost\", \"second from the right\" or \"strand 3\""
   )
   if words.skip("from") {
@@ -312,29 +299,4 @@ pub fn parse(phrase: Str, strands: StrandCount) -> Move {
 
     if words.left.is_empty() { return Move { start, legs } }
   }
-}
-
-// Words a move so that it can be followed without guessing, and so that `parse` reads it back.
-pub fn describe(move: Move, strands: StrandCount) -> Text {
-  var sentence = "Take the {strand_name(move.start, strands)}"
-  for at, leg in move.legs {
-    if at == 0 {
-      if 0 < move.start < strands - 1 { sentence.add(", and bring it to the {leg.toward.name}") }
-    } else {
-      sentence.add(if at == move.legs.size - 1 { " and" } else { "," })
-      if leg.toward != move.legs[at - 1].toward { sentence.add(" back") }
-    }
-
-    sentence.add(" {leg.level.name} {cardinals[leg.count - 1]}")
-  }
-
-  sentence + "."
-}
-
-fn strand_name(place: Int, strands: StrandCount) -> Text {
-  from_right = strands - 1 - place
-  if place == 0 { return "leftmost strand" }
-  if from_right == 0 { return "rightmost strand" }
-  if place <= from_right { return "{ordinals[place]} strand from the left" }
-  "{ordinals[from_right]} strand from the right"
 }

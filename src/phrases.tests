@@ -1,3 +1,5 @@
+import ./caption { describe }
+
 // Parses a move on five strands, and words it again.
 fn reworded(phrase: Str) -> Text { describe(parse(phrase, 5), 5) }
 

@@ -2,12 +2,12 @@
 import markup
 import unicode
 import unicode/wrapping
+import ./caption
 import ./crossings { reorder, starting_order }
 import ./curves { lane_width }
 import ./figure { Figure, Strand, pixels }
 import ./pack
 import ./pattern { Pattern, Stage, Step }
-import ./phrases
 import ./plait { Plait }
 import ./report
 import ./ribbons { Look, Mark }
@@ -109,7 +109,7 @@ fn step_picture(pattern: Pattern, step: Step, number: Int, order: [Int]) -> Figu
     [
       paragraph("Step {number}", :heading, width),
       figure.braid(strands, pack.pack(step.crossings)),
-      paragraph(phrases.describe(step.move, pattern.strands()), :body, width),
+      paragraph(caption.describe(step.move, pattern.strands()), :body, width),
     ],
     12.0,
   )
