@@ -6,7 +6,8 @@ import unicode
 import ./crossings { Crossing, StrandCount, max_strands, min_strands, repeated }
 import ./moves { Move, OffTheEdge }
 import ./outline { Outline }
-import ./phrases { PhraseError }
+import ./phrase_errors { PhraseError }
+import ./phrases
 import ./step_numbers { Numbered }
 
 // `name` is the color as the teacher wrote it.
