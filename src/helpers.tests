@@ -1,6 +1,7 @@
 // Short ways to write crossings in tests.
 import ./crossings { Crossing, Side, StrandCount }
 import ./pattern { Part, Pattern }
+import ./reader
 
 // The usual notation for braids: 1 is the first strand over the second, and -1 is under it.
 pub fn word(letters: [Int]) -> List<Crossing> {
@@ -47,7 +48,7 @@ pub fn pattern_of(strands: StrandCount, is_dark: [Bool], cycle: [Crossing]) -> P
     "strand {crossing.gap + 1} to the right {if crossing.top is :left { "over" } else { "under" }} 1"
   })
 
-  pattern.parse("colors: {colors.join(", ")}\n{moves.join("\n")}")
+  reader.parse("colors: {colors.join(", ")}\n{moves.join("\n")}")
 }
 
 // The same pattern, with one move for each crossing of a set-up and a finish.
@@ -65,6 +66,6 @@ fn part_of(strands: StrandCount, made: [Crossing]) -> Part {
 }
 
 pub fn complaint(source: Str) -> Text {
-  _ = pattern.parse(source) catch e { return e.explain() }
+  _ = reader.parse(source) catch e { return e.explain() }
   "accepted"
 }

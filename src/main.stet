@@ -3,6 +3,7 @@ import io
 import system
 import ./pattern
 import ./plait { Cycles, Plait, max_cycles }
+import ./reader
 import ./report
 import ./sheet
 
@@ -28,7 +29,7 @@ type Failure { trouble: Trouble, message: Text }
 fn parse_pattern(contents: [u8]) -> pattern.Pattern {
   source = contents.utf8()
     else fail Failure { trouble: :bad_pattern, message: "the pattern isn't UTF-8 text" }
-  pattern.parse(source) catch mistake {
+  reader.parse(source) catch mistake {
     fail Failure { trouble: :bad_pattern, message: mistake.explain() }
   }
 }

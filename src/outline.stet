@@ -1,6 +1,7 @@
 // Gathers a pattern's moves into parts and runs, a line at a time.
+import ./mistakes { Mistake }
 import ./number_words
-import ./pattern { Mistake, Part, Passage, Pattern, Ribbons, Stage, Step, Times, max_times }
+import ./pattern { Part, Passage, Pattern, Ribbons, Stage, Step, Times, max_times }
 
 data OpenPart { line: Int, stage: Stage }
 data OpenRun { line: Int, times: Times }

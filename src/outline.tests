@@ -1,10 +1,11 @@
 import ./helpers { complaint, times, word }
 import ./pattern { Pattern }
+import ./reader
 
 const three = "colors: red, tan, blue\n"
 
 test "a run's moves are made that many times in all, between the moves around it" {
-  cycle = pattern.parse(
+  cycle = reader.parse(
     three + "left under 1\n3 times:\n  left over 1\n\n  # Then\n  right over 2\nend\nright under 1"
   ).cycle
   expect cycle.crossings() == word([-1]) + times(word([1, -2, -1]), 3) + word([2])
@@ -12,7 +13,7 @@ test "a run's moves are made that many times in all, between the moves around it
 }
 
 fn moves_made(opening: Str) -> Int {
-  pattern.parse("{three}{opening}\nleft over 1\nEND").cycle.move_count()
+  reader.parse("{three}{opening}\nleft over 1\nEND").cycle.move_count()
 }
 
 test "a run's count is 2 to 100 in digits, or two to twelve, in any letter case" {
@@ -70,7 +71,7 @@ test "a mistake in a run is reported with its line" {
 
 test "each move goes in the part whose heading is above it, in any letter case" {
   opening = each("set-up:", "setup:", "SET-UP :", "  Setup:  ")
-  read = pattern.parse(
+  read = reader.parse(
     "{three}{opening}\n2 times:\nleft over 1\nend\nCycle:\nright over 1\ntitle: A\nFINISH:\nleft under 2"
   )
   expect read.has_headings and read.title == "A"
@@ -81,7 +82,7 @@ test "each move goes in the part whose heading is above it, in any letter case" 
 
 test "without headings, all moves are the cycle" {
   (plain, headed) =
-    (pattern.parse(three + "left over 1"), pattern.parse(three + "cycle:\nleft over 1"))
+    (reader.parse(three + "left over 1"), reader.parse(three + "cycle:\nleft over 1"))
   expect plain.set_up.is_empty() and plain.finish.is_empty() and not plain.has_headings
   expect headed == Pattern { ..plain, has_headings: true }
 }

@@ -2,12 +2,12 @@ import ./cancel
 import ./crossings { Side, StrandCount }
 import ./helpers { fitted, pattern_of, times, undone, with_ends, word }
 import ./loose { Layer, Weave }
-import ./pattern
+import ./reader
 
 const six = "colors: red, gold, teal, navy, plum, tan\nleft over 1"
 
 test "every group and every layer is named, with its depth" {
-  wanted = pattern.parse(six)
+  wanted = reader.parse(six)
   weave = Weave {
     groups: [[0, 2, 3, 5], [1], [4]],
     loose_layers: [
@@ -68,7 +68,7 @@ test "the set-up and the finish each add a line, and the lines on canceling igno
 }
 
 test "a loose ribbon is named by where it started, before the set-up" {
-  rider = pattern.parse(
+  rider = reader.parse(
     "colors: red, gold, teal, navy\nleft over 3\nleft over 1\nright over 3\nright over 1"
   )
   wanted = with_ends(rider, word([2, -1]), word([1, 1, 1]))

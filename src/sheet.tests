@@ -1,5 +1,5 @@
 import ./helpers { pattern_of, with_ends, word }
-import ./pattern
+import ./reader
 import ./viewer { barred_steps, captions }
 
 // The words in a picture, in the order that they're drawn.
@@ -10,7 +10,7 @@ fn texts(svg: Str) -> List<Text> {
 }
 
 fn drawn(source: Str) -> Text {
-  wanted = pattern.parse(source)
+  wanted = reader.parse(source)
   draw(wanted, Plait.of(wanted))
 }
 
@@ -70,7 +70,7 @@ test "a step shows its crossings even if they cancel" {
 }
 
 test "the strand in hand has the only arrow" {
-  wanted = pattern.parse("colors: red, gold, teal\nleft over 1\nright under 2")
+  wanted = reader.parse("colors: red, gold, teal\nleft over 1\nright under 2")
   pictures = step_blocks(wanted, 1).flat_map(block => block.pictures)
   for (picture, x) in [(pictures[0], 34), (pictures[1], 0)] {
     arrows = picture.svg.text().lines().filter(line => line.contains("l-7-14"))
@@ -90,7 +90,7 @@ test "only the loose strand is dashed" {
 }
 
 test "the sheet has the whole report" {
-  wanted = pattern.parse(
+  wanted = reader.parse(
     "colors: red, gold, teal, navy, plum\nleft over 3\nleft over 1\nstrand 4 left over 3\nstrand 4 left over 1"
   )
   plait = Plait.of(wanted)
@@ -137,6 +137,6 @@ test "no caption is cut off or overlaps anything, whichever strand goes which wa
     lines.push("strand {number - 1} to the right under 1")
   }
 
-  wanted = pattern.parse("{lines.join("\n")}\nend\ncycle:\nstrand 2 to the left over 1")
+  wanted = reader.parse("{lines.join("\n")}\nend\ncycle:\nstrand 2 to the left over 1")
   expect captions(draw(wanted, Plait.of(wanted, 1))).size == 2 * strands - 1
 }

@@ -1,12 +1,13 @@
 import ./helpers { complaint }
 import ./pattern { Pattern }
+import ./reader
 
 const five = "colors: red, tan, blue, gold, teal\n"
 const move = "Take the leftmost strand over one."
 
 // The pattern that has this one line on five strands, or none if it's refused.
 fn read(line: Str) -> Pattern? {
-  pattern.parse(five + line) catch _ { return none }
+  reader.parse(five + line) catch _ { return none }
 }
 
 // Ways to write a step number that can't be anything else.
@@ -25,7 +26,7 @@ fn marked(digits: Str) -> List<Text> {
 fn labels(digits: Str) -> List<Text> { marked(digits) + [Text(digits)] }
 
 test "every step number from 1 to 999 leaves the move as it is" {
-  plain = pattern.parse(five + move)
+  plain = reader.parse(five + move)
   for number in 1..=999 {
     for label in labels("{number}") { expect read("{label} {move}") == plain }
   }
@@ -33,7 +34,7 @@ test "every step number from 1 to 999 leaves the move as it is" {
 
 test "a step number may be indented, have leading zeros, and be set apart by spaces or tabs" {
   (label, gap) = (each(labels("07")), each(" ", "\t", "  \t "))
-  expect read("  {label}{gap}{move}") == pattern.parse(five + move)
+  expect read("  {label}{gap}{move}") == reader.parse(five + move)
 }
 
 test "any other number is refused" {
@@ -69,7 +70,7 @@ test "so is any other label" {
 }
 
 test "a move that's numbered with # is a comment" {
-  expect read("#1 Take the leftmost strand over two.\n{move}") == pattern.parse(five + move)
+  expect read("#1 Take the leftmost strand over two.\n{move}") == reader.parse(five + move)
 }
 
 test "only a move takes a step number" {
@@ -100,7 +101,7 @@ test "a step number needs a move after it, and the ribbons above it" {
 
 test "after a step number, a move's own number still names its strand" {
   (label, words) = (each(labels("4")), each("from left over 2", "right over 1"))
-  expect read("{label} 2 {words}") == pattern.parse("{five}strand 2 {words}")
+  expect read("{label} 2 {words}") == reader.parse("{five}strand 2 {words}")
 }
 
 test "a bare number still names a strand where the rest is no move" {
@@ -114,7 +115,7 @@ test "a bare number still names a strand where the rest is no move" {
     "right over strand 5",
   )
 
-  expect read("2 {words}") == pattern.parse("{five}strand 2 {words}")
+  expect read("2 {words}") == reader.parse("{five}strand 2 {words}")
 }
 
 test "but not before a comma" {
@@ -125,15 +126,15 @@ test "but not before a comma" {
 test "a bare number before a side is a step number if that strand can't make the move" {
   (number, words) =
     each((1, "left over 1"), (2, "left over 2"), (5, "right over 1"), (6, "left over 1"))
-  expect read("{number} {words}") == pattern.parse(five + words)
+  expect read("{number} {words}") == reader.parse(five + words)
 }
 
 test "a line that can be made both ways is refused, with wordings that work" {
   words = each("right over 1", "Left under one.", "strand right over 1", ", left over 1")
   expect complaint("{five}2{each(" ", "\t")}{words}")
     == "line 2: \"2\" could mean two things: write \"2.\" for a step number, or \"strand 2\" for the strand that moves"
-  expect pattern.parse("{five}2. {words}") == pattern.parse(five + words)
-  expect pattern.parse("{five}strand 2 {words}").cycle.passages[0].steps[0].move.start == 1
+  expect reader.parse("{five}2. {words}") == reader.parse(five + words)
+  expect reader.parse("{five}strand 2 {words}").cycle.passages[0].steps[0].move.start == 1
 }
 
 test "a bare number doesn't stand in for the strand that a sentence leaves out" {

@@ -3,14 +3,14 @@
 import ./crossings { Side, StrandCount, starting_order }
 import ./helpers { stories }
 import ./moves { Level }
-import ./pattern
+import ./reader
 
 // The strands that the one in hand passes, and whether it goes over each.
 type Story = List<(Int, Bool)>
 
 // The strand that the program moves and its story, or none if the line is refused.
 fn made(strands: StrandCount, line: Str) -> (Int, Story)? {
-  parsed = pattern.parse("colors: red{", red".repeat(strands - 1)}\n{line}") catch _ { return none }
+  parsed = reader.parse("colors: red{", red".repeat(strands - 1)}\n{line}") catch _ { return none }
   start = parsed.cycle.passages[0].steps[0].move.start
   (start, stories(strands, parsed.cycle.crossings())[start])
 }
