@@ -6,7 +6,6 @@ pub type PhraseError =
   | no_such_strand(number: Int, strands: Int)
   | no_direction
   | nothing_to_go_back_from
-  | may_count_step(number: Text)
   | several_strands(plural: Text)
   | may_be_count(number: Text)
   | vague_one
@@ -28,7 +27,6 @@ pub fn PhraseError.message(self) -> Text {
       "there's no strand {number}, since they go from 1 to {strands}"
     :no_direction => "say which way an inner strand goes, as in \"to the left over one\""
     :nothing_to_go_back_from => "a strand can't go \"back\" before it has moved"
-    :may_count_step(number) => "\"{number}\" could count the step or name a strand: write a step number as in \"2. Take the leftmost strand\", or name the strand as in \"Take strand 2 from the left\""
     :several_strands(plural) =>
       "a move takes one strand, so \"{plural}\" can't come before its first \"over\" or \"under\""
     :may_be_count(number) => "\"{number}\" could be a count, but a move takes one strand: to name it, put \"strand\" straight before its number, as in \"strand two from the right\""

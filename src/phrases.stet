@@ -74,13 +74,13 @@ fn read_direction(edit words: Words, earlier: [Leg]) -> Side? {
   side
 }
 
-pub fn parse(phrase: Str, strands: StrandCount) -> Move {
+pub fn read(edit words: Words, strands: StrandCount) -> Move {
   claim if succeeds { 0 <= result.start < strands }
 
-  var words = Words(phrase), legs = List<Leg>()
   pickup = pickups.read(edit words, strands)
   start = pickup.place
 
+  var legs = List<Leg>()
   var place = start, followed = 0  // The hand is at `place` after the first `followed` legs.
   loop {
     written = read_direction(edit words, legs)
@@ -102,21 +102,5 @@ pub fn parse(phrase: Str, strands: StrandCount) -> Move {
     }
 
     if words.next() is none { return Move { start, legs } }
-  }
-}
-
-pub type NumberRole = step | strand | either
-
-// What a bare number is, going by the words that follow it. It's a step number in "2 Take the left
-// strand" and a strand in "2 from left", and could be either in "2 left".
-pub fn role_of_number_before(phrase: Str) -> NumberRole {
-  words = Words(phrase)
-  next = words.opening() else return :step
-  if next.lead.any(word => word != "," and not is_noun(word)) { return :step }
-
-  match next.text {
-    "from" | "to" | "back" | "over" | "under" => :strand
-    "left" | "right" => :either
-    else => :step
   }
 }

@@ -1,5 +1,10 @@
 import ./caption { describe }
 
+fn parse(phrase: Str, strands: StrandCount) -> Move {
+  var words = Words(phrase)
+  read(edit words, strands)
+}
+
 // Parses a move on five strands, and words it again.
 fn reworded(phrase: Str) -> Text { describe(parse(phrase, 5), 5) }
 
@@ -92,7 +97,6 @@ test "only the words that pick up the strand are held to the singular and to the
 
 test "a pick-up with several mistakes is refused for the one that ranks first" {
   (pickup, message) = each(
-    ("Two, take the strands", "\"two\" could count the step"),
     ("Take 2 from right to left strands", "a move takes one strand, so \"strands\""),
     ("Take two from right to left", "write \"to the left\" for a direction"),
     ("Take two or one", "\"two\" could be a count"),

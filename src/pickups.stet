@@ -4,8 +4,9 @@
 // - a number and the side that it counts from, as in "the second strand from the right".
 //
 // Wordings that would fit one of these, but could mean another strand, are listed in `refusal`.
+// Whether an opening number belongs to the move at all is for step_numbers.stet to say.
 import ./crossings { Side, StrandCount }
-import ./move_words { Word, Words, is_joint, is_plural, is_singular }
+import ./move_words { Word, Words, is_plural, is_singular }
 import ./moves { Level }
 import ./number_words
 import ./phrase_errors { PhraseError }
@@ -14,7 +15,7 @@ import ./phrase_errors { PhraseError }
 pub data Pickup { place: Int, heading: Side? }
 
 pub fn read(edit words: Words, strands: StrandCount) -> Pickup {
-  if (may_count_step(words) else refusal(words.unread())) is some(problem) { fail problem }
+  if refusal(words.unread()) is some(problem) { fail problem }
 
   if words.read(outer_side) is some(side) { return counted_from(side, 1, strands) }
 
@@ -42,16 +43,6 @@ fn counted_from(side: Side, number: Int, strands: StrandCount) -> Pickup {
 pub fn place_from(side: Side, number: Int, strands: StrandCount) -> Int {
   if not (1 <= number <= strands) { fail PhraseError.no_such_strand(number, strands) }
   if side is :left { number - 1 } else { strands - number }
-}
-
-// "Second, take the strand from the left".
-fn may_count_step(words: Words) -> PhraseError? {
-  opening = try words.opening()
-  if is_number(opening) and opening.lead.all(is_joint) and opening.is_set_apart {
-    :may_count_step(opening.text)
-  } else {
-    none
-  }
 }
 
 // The first of these that applies gives the message. Each looks at all the words up to and

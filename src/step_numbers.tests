@@ -164,6 +164,11 @@ test "a number that's set apart is refused even if no move follows it" {
     .starts_with("line 2: \"second\" could count the step")
 }
 
+test "a number that's set apart is reported before any other mistake in its move" {
+  expect complaint("{five}Two, take the strands over nine.")
+    .starts_with("line 2: \"two\" could count the step")
+}
+
 test "a bare number is a step number if a filler follows its noun" {
   words = each("strand and to the left over 1", "strand, and bring it to the left over 1")
   expect complaint("{five}2 {words}").starts_with("line 2: expected a strand")
