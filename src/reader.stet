@@ -1,27 +1,11 @@
-// Reads a pattern from its text.
+// Reads a pattern from its text, by acting on each line in turn.
 import unicode
 import ./color_list
+import ./lines { Field }
 import ./mistakes { Mistake }
 import ./outline { Outline }
-import ./pattern { Pattern, Ribbons, Stage, Step }
+import ./pattern { Pattern, Ribbons, Stage }
 import ./step_numbers
-
-table stage_named(name: Str) -> Stage? {
-  "set-up" or "setup" => :set_up
-  "cycle"             => :cycle
-  "finish"            => :finish
-  else                => none
-}
-
-// `lines` drops a byte order mark and splits at LF and CR LF, but editors break at these too.
-fn split_lines(source: Str) -> List<Str> {
-  source.lines().flat_map(line => {
-    unicode.split_where(
-      line,
-      c => c is '\r' | '\u{b}' | '\u{c}' | '\u{85}' | '\u{2028}' | '\u{2029}',
-    )
-  })
-}
 
 pub fn parse(source: Str) -> Pattern {
   claim if succeeds {
@@ -29,7 +13,7 @@ pub fn parse(source: Str) -> Pattern {
   }
 
   var title: Text? = none, ribbons: Ribbons? = none, outline = Outline()
-  for index, untrimmed in split_lines(source) {
+  for index, untrimmed in lines.split(source) {
     invariant if ribbons is some(known) {
       outline.is_sound(known.size)
     } else {
@@ -37,60 +21,59 @@ pub fn parse(source: Str) -> Pattern {
     }
 
     line = index + 1
-    text = unicode.trim(untrimmed)
-    if text.is_empty() or text.starts_with("#") { continue }
-
-    if step_numbers.find(text) is some(numbered) {
-      known = ribbons else fail Mistake { line, message: no_colors }
-      outline.add_move(step_numbers.parse_move(text, numbered, known.size, line), line)
-      continue
-    }
-
-    if text.equals_no_case_ascii("end") {
-      outline.end_run(line)
-      continue
-    }
-
-    (label, some(value)) = text.cut(':') else {
-      known = ribbons else fail Mistake { line, message: no_colors }
-      outline.add_move(step_numbers.parse_move(text, none, known.size, line), line)
-      continue
-    }
-
-    name = label.trim().lower_ascii()
-    match name {
-      "title" if title is none => title = unicode.trim(value)
-      "colors" if ribbons is none => ribbons = color_list.parse(value, line)
-      "title" | "colors" => fail Mistake { line, message: "\"{label}:\" is given twice" }
-      _ if stage_named(name) is not none or name.words().last() == "times" => {
-        if ribbons is none { fail Mistake { line, message: no_colors } }
-        if not value.is_empty() {
-          fail Mistake {
-            line,
-            message: "\"{label}:\" stands alone, with its moves on the lines below",
-          }
-        }
-
-        match stage_named(name) {
-          some(stage) => outline.open_part(stage, line)
-          none => outline.open_run(name.trim_suffix("times").trim(), line)
-        }
+    match lines.classify(untrimmed) {
+      :blank => {}
+      :title(field) if title is none => title = unicode.trim(field.value)
+      :colors(field) if ribbons is none => ribbons = color_list.parse(field.value, line)
+      :title(field) | :colors(field) => fail Mistake {
+        line,
+        message: "\"{field.label}:\" is given twice",
       }
-      else => {
-        hint = if value.is_empty() { lone_labels } else { "" }
-        fail Mistake {
-          line,
-          message: "expected \"title:\" or \"colors:\", but found \"{label}:\"{hint}",
-        }
+      :heading(stage, field) => {
+        check_opener(field, ribbons, line)
+        outline.open_part(stage, line)
       }
+      :run(count, field) => {
+        check_opener(field, ribbons, line)
+        outline.open_run(count.lower_ascii(), line)
+      }
+      :end => outline.end_run(line)
+      :move(text, numbered) => {
+        strands = given_ribbons(ribbons, line).size
+        outline.add_move(step_numbers.parse_move(text, numbered, strands, line), line)
+      }
+      :unknown(field) => fail unknown_label(field, line)
     }
   }
 
-  known = ribbons else fail Mistake { line: none, message: no_colors }
-  outline.close(title, known)
+  outline.close(title, given_ribbons(ribbons, none))
+}
+
+// Fails if they haven't been given by this line, or with no line, by the end of the pattern.
+fn given_ribbons(ribbons: Ribbons?, line: Int?) -> read Ribbons {
+  ribbons else fail Mistake { line, message: no_colors }
 }
 
 const no_colors = "the ribbons come before the moves, on a line such as \"colors: red, gold, teal\""
+
+// A line that opens a part or a run comes below the ribbons, and has nothing after its colon.
+fn check_opener(field: Field, ribbons: Ribbons?, line: Int) {
+  _ = given_ribbons(ribbons, line)
+  if not field.value.is_empty() {
+    fail Mistake {
+      line,
+      message: "\"{field.label}:\" stands alone, with its moves on the lines below",
+    }
+  }
+}
+
+fn unknown_label(field: Field, line: Int) -> Mistake {
+  hint = if field.value.is_empty() { lone_labels } else { "" }
+  Mistake {
+    line,
+    message: "expected \"title:\" or \"colors:\", but found \"{field.label}:\"{hint}",
+  }
+}
 
 const lone_labels =
   ". The headings are \"set-up:\", \"cycle:\" and \"finish:\", and a run opens as in \"3 times:\""

@@ -34,11 +34,7 @@ pub fn find(line: Str) -> Numbered? {
   mark = label[digits.size..]
   if digits.is_empty() or mark is not "" | "." | ")" | ":" { return none }
 
-  // In "3 times:", the number is a run's count.
-  is_bare = not has_word and mark.is_empty()
-  if is_bare and rest.cut(':').0.trim().equals_no_case_ascii("times") { return none }
-
-  Numbered { digits, is_bare, rest: unicode.trim(rest) }
+  Numbered { digits, is_bare: not has_word and mark.is_empty(), rest: unicode.trim(rest) }
 }
 
 type Meaning = step | strand | unclear
