@@ -67,6 +67,8 @@ fn Follower.of(rest: Words) -> Follower {
 
 // Reads a move's line. `text` is all of it, and `numbered` is what `find` made of that.
 pub fn parse_move(text: Str, numbered: Numbered?, strands: StrandCount, line: Int) -> Step {
+  claim if succeeds { result.is_sound(strands) }
+
   match numbered {
     some(found) => parse_numbered(text, found, strands, line)
     none => parse_step(text, strands, line)
@@ -126,7 +128,8 @@ fn parse_step(phrase: Str, strands: StrandCount, line: Int) -> Step {
   Reading.of(phrase, strands).accept(line)
 }
 
-spec fn as_move(phrase: Str, strands: StrandCount, line: Int) -> Step? {
+// The move that these words make by themselves, if any. Only the claims above use this.
+fn as_move(phrase: Str, strands: StrandCount, line: Int) -> Step? {
   parse_step(phrase, strands, line) catch _ { return none }
 }
 
