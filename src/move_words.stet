@@ -4,11 +4,11 @@ import ./phrase_errors { PhraseError }
 
 // These are the small words. They aren't read in their own right, but can change what the next word
 // means: "over strand 2" isn't "over 2", and "strand 3 and the left" isn't "strand 3 left".
-fn is_filler(word: Text) -> Bool { is_joint(word) or word is "take" | "bring" | "the" }
-pub fn is_joint(word: Text) -> Bool { word is "and" | "then" | "," }
-pub fn is_noun(word: Text) -> Bool { is_singular(word) or is_plural(word) }
-pub fn is_singular(word: Text) -> Bool { word is "strand" | "ribbon" }
-pub fn is_plural(word: Text) -> Bool { word is "strands" | "ribbons" }
+fn is_filler(word: Str) -> Bool { is_joint(word) or word is "take" | "bring" | "the" }
+pub fn is_joint(word: Str) -> Bool { word is "and" | "then" | "," }
+pub fn is_noun(word: Str) -> Bool { is_singular(word) or is_plural(word) }
+pub fn is_singular(word: Str) -> Bool { word is "strand" | "ribbon" }
+pub fn is_plural(word: Str) -> Bool { word is "strands" | "ribbons" }
 
 pub data Word {
   text: Text,
@@ -23,7 +23,7 @@ pub type Words { all: List<Word>, position: Int = 0 }
 
 pub fn Words.new(phrase: Str) -> Words {
   plain = phrase.trim().trim_suffix(".").replace(",", " , ").lower_ascii()
-  texts = plain.words().map(word => Text(word))
+  texts = plain.words().list()
   var all = List<Word>(), lead = List<Text>()
   for at, text in texts {
     if is_filler(text) or is_noun(text) {

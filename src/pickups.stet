@@ -127,7 +127,7 @@ fn starting_at(words: [Word], is_wanted: fn(Word) -> Bool) -> [Word] {
   words[start..]
 }
 
-fn first_in_leads(words: [Word], is_wanted: fn(Text) -> Bool) -> Text? {
+fn first_in_leads(words: [Word], is_wanted: fn(Str) -> Bool) -> Text? {
   for word in words {
     if word.lead.first_where(is_wanted) is some(small) { return small }
   }
