@@ -1,4 +1,4 @@
-// Short ways to write crossings in tests.
+// Short ways to write crossings and patterns in tests, and plain models of what crossings do.
 import ./crossings { Crossing, Side, StrandCount }
 import ./pattern { Part, Pattern }
 import ./reader
@@ -25,6 +25,13 @@ pub fn times(cycle: [Crossing], cycles: Int) -> List<Crossing> {
 // The crossings that take these out again.
 pub fn undone(crossings: [Crossing]) -> List<Crossing> {
   crossings.reversed().map(crossing => Crossing { ..crossing, top: crossing.top.opposite() })
+}
+
+// How a row lies once these crossings have been made on it.
+pub fn row_after<T: Plain>(start: [T], crossings: [Crossing]) -> List<T> {
+  var row = copy start
+  for crossing in crossings { row.swap(crossing.gap, crossing.gap + 1) }
+  row
 }
 
 // For each strand, the strands that it meets in order, and whether it goes over them.
@@ -65,6 +72,15 @@ fn part_of(strands: StrandCount, made: [Crossing]) -> Part {
   if made.is_empty() { Part {} } else { pattern_of(strands, [true; 12], made).cycle }
 }
 
+pub const three_colors = "colors: red, tan, blue\n"
+pub const five_colors = "colors: red, tan, blue, gold, teal\n"
+
+// The pattern that has just this line below its colors.
+pub fn pattern_with(strands: StrandCount, line: Str) -> Pattern {
+  reader.parse("colors: red{", red".repeat(strands - 1)}\n{line}")
+}
+
+// Why a pattern is refused, or else "accepted".
 pub fn complaint(source: Str) -> Text {
   _ = reader.parse(source) catch e { return e.explain() }
   "accepted"

@@ -1,7 +1,7 @@
 import random
 import ./cancel
 import ./crossings { Crossing, Side }
-import ./helpers { fitted, stories, times, undone, word }
+import ./helpers { fitted, row_after, stories, times, undone, word }
 
 fn weave(strands: StrandCount, letters: [Int]) -> Weave {
   examine(strands, cancel.steady_cycle(word(letters)))
@@ -35,7 +35,7 @@ test "crossings that the next cycle undoes hold nothing" {
 fn period(strands: Int, cycle: [Crossing]) -> Int {
   var order = List.filled_by(strands, place => place), cycles = 0
   while cycles == 0 or not order.is_sorted() {
-    for crossing in cycle { order.swap(crossing.gap, crossing.gap + 1) }
+    order = row_after(order, cycle)
     cycles += 1
   }
 
@@ -117,7 +117,7 @@ fn layered(heights: [u8], gaps: [Crossing]) -> List<Crossing> {
     (left, right) = (heights[order[crossing.gap]] % 3, heights[order[crossing.gap + 1]] % 3)
     top: Side = if left > right { :left } else if left < right { :right } else { crossing.top }
     cycle.push(Crossing { gap: crossing.gap, top })
-    order.swap(crossing.gap, crossing.gap + 1)
+    order = row_after(order, [crossing])
   }
 
   cycle

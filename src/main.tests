@@ -5,14 +5,14 @@ import server/scenarios {
 }
 import ./cancel
 import ./crossings { Crossing, Side, StrandCount, starting_order }
-import ./helpers { stories, times }
+import ./helpers { row_after, stories, times }
 import ./loose
 import ./viewer { Seen, barred_steps, captions, look_at, palette }
 
-const three = "colors: red, gold, teal\nleft over 1\nright over 1\n"
+const everyday_plait = "colors: red, gold, teal\nleft over 1\nright over 1\n"
 
 fn with_tool(scene: fn()) {
-  scenarios.run(main, autostart: false, files: [("three", three)], scene)
+  scenarios.run(main, autostart: false, files: [("three", everyday_plait)], scene)
 }
 
 test "the report on a three-strand plait" with scenarios {
@@ -25,7 +25,7 @@ test "the report on a three-strand plait" with scenarios {
       Every strand is woven in.
 
       """
-    expect run_command("-", input: three) == result
+    expect run_command("-", input: everyday_plait) == result
   })
 }
 
@@ -38,7 +38,7 @@ test "two spellings of a color count as one" with scenarios {
 
 test "the report counts the crossings that cancel" with scenarios {
   with_tool(() => {
-    pattern = three + "left over 2 back over 1\nright under 1\nleft under 1"
+    pattern = everyday_plait + "left over 2 back over 1\nright under 1\nleft under 1"
     expect run_command("-", input: pattern).stderr.lines()[..3] == [
       "One cycle is 5 moves on 3 strands, and makes 7 crossings.",
       "2 crossings cancel within the cycle.",
@@ -622,7 +622,7 @@ fn check_sheet(strands: StrandCount, gestures: [Gesture], cycles: Int) {
   for at, (_, made) in moves {
     in_hand = Int(gestures[at].start) % strands
     expect seen[at + 1] == Seen { numbers, marked: [in_hand], stories: stories(strands, made) }
-    for crossing in made { numbers.swap(crossing.gap, crossing.gap + 1) }
+    numbers = row_after(numbers, made)
   }
 }
 
@@ -710,7 +710,7 @@ fn check_recipe(recipe: Recipe, cycles: Int) {
               pictured.push(steps.size)
             }
 
-            for crossing in made { numbers.swap(crossing.gap, crossing.gap + 1) }
+            numbers = row_after(numbers, made)
             all.extend(made)
           }
         }
@@ -829,7 +829,7 @@ test "--cycles goes up to 1,000" with scenarios {
 test "a plait of more than 50,000 crossings is refused, and no picture is written" with scenarios {
   out = each("", "-o p.svg")
   with_tool(() => {
-    expect run_command("- --cycles 1000 {out}", input: three + "left over 1\n".repeat(49))
+    expect run_command("- --cycles 1000 {out}", input: everyday_plait + "left over 1\n".repeat(49))
       == CommandResult {
         exit_code: 1,
         stderr: "braid: with 1,000 cycles, the plait would have 51,000 crossings before canceling, but the limit is 50,000\n",
@@ -841,7 +841,7 @@ test "a plait of more than 50,000 crossings is refused, and no picture is writte
 
 test "a title can't add markup" with scenarios {
   with_tool(() => {
-    svg = run_command("-", input: "title: <b>&\n" + three).stdout
+    svg = run_command("-", input: "title: <b>&\n" + everyday_plait).stdout
     expect svg.contains("<title>&lt;b&gt;&amp;</title>") and not svg.contains("<b>")
   })
 }
@@ -855,24 +855,25 @@ test "neither the pattern nor an earlier picture is lost to a mistake" with scen
   with_tool(() => {
     expect run_command("three -o ./three") == not_overwritten
     expect run_command("- -o three", input: "nonsense").exit_code == 1
-    expect read_file("three") == three
+    expect read_file("three") == everyday_plait
   })
 }
 
 test "a pattern that's piped in isn't saved over" with scenarios {
   with_tool(() => {
-    expect run_command("- -o three", input: three) == not_overwritten
-    expect read_file("three") == three
+    expect run_command("- -o three", input: everyday_plait) == not_overwritten
+    expect read_file("three") == everyday_plait
   })
 }
 
 test "neither another pattern nor one that's edited in a pipe is saved over" with scenarios {
-  five = "colors: crimson, gold, teal, navy, plum\nTake the leftmost strand over two and under one.\nTake the rightmost strand over one.\n"
-  (command, input) = each(("three -o five", ""), ("- -o three", three.replace("gold", "navy")))
+  challah = "colors: crimson, gold, teal, navy, plum\nTake the leftmost strand over two and under one.\nTake the rightmost strand over one.\n"
+  (command, input) =
+    each(("three -o five", ""), ("- -o three", everyday_plait.replace("gold", "navy")))
   with_tool(() => {
-    write_file("five", five)
+    write_file("five", challah)
     expect run_command(command, input: input) == not_overwritten
-    expect read_file("three") == three and read_file("five") == five
+    expect read_file("three") == everyday_plait and read_file("five") == challah
 
     expect run_command("five -o p.svg").stderr.contains("5 strands")
   })
@@ -889,7 +890,7 @@ const openings: List<Text> = [
   "\n<svg",
   "\u{feff}<svg",
   "<?xml?><svg",
-  three,
+  everyday_plait,
 ]
 
 test "--out replaces a file just if it's empty or begins as a picture does" (rest: List<u8>)
@@ -899,7 +900,7 @@ test "--out replaces a file just if it's empty or begins as a picture does" (res
     file_details.make_symlink("old", "link")
     picture = run_command("three --cycles 1").stdout
     for opening in openings {
-      for held in [concat([opening]), concat([opening, rest]), concat([opening, three])] {
+      for held in [concat([opening]), concat([opening, rest]), concat([opening, everyday_plait])] {
         for out in ["old", "link"] {
           write_file("old", held)
           result = run_command("three --cycles 1 -o {out}")
@@ -935,7 +936,7 @@ test "a kill, a power cut or a failing disk leaves the old picture or the new on
 
 test "each kind of trouble has its exit code" with scenarios {
   with_tool(() => {
-    expect run_command("-", input: three + "left over 3") == CommandResult {
+    expect run_command("-", input: everyday_plait + "left over 3") == CommandResult {
       exit_code: 1,
       stderr: "braid: line 4: the strand can't go over 3, since it has 2 to its right\n",
     }

@@ -1,17 +1,15 @@
 import ./caption { describe }
+import ./helpers { complaint, five_colors, pattern_with }
 
 fn parse(phrase: Str, strands: StrandCount) -> Move {
-  var words = Words(phrase)
-  read(edit words, strands)
+  pattern_with(strands, phrase).cycle.passages[0].steps[0].move
 }
 
 // Parses a move on five strands, and words it again.
 fn reworded(phrase: Str) -> Text { describe(parse(phrase, 5), 5) }
 
-fn complaint(phrase: Str) -> Text {
-  _ = parse(phrase, 5) catch PhraseError(e) { return e.message() }
-  "accepted"
-}
+// Why a move on five strands is refused.
+fn problem_with(phrase: Str) -> Text { complaint(five_colors + phrase).trim_prefix("line 2: ") }
 
 test "a move can be a sentence or a shorthand" {
   phrase = each(
@@ -62,34 +60,36 @@ test "a direction that plainly turns the next pass, or turns nothing, is accepte
 }
 
 test "a move that can't be followed is explained" {
-  expect complaint("strand 3 over 1")
+  expect problem_with("strand 3 over 1")
     == "say which way an inner strand goes, as in \"to the left over one\""
-  expect complaint("strand 6 over 1") == "there's no strand 6, since they go from 1 to 5"
-  expect complaint("strand 0 over 1") == "there's no strand 0, since they go from 1 to 5"
-  expect complaint("left back over 1") == "a strand can't go \"back\" before it has moved"
-  expect complaint("left") == "expected \"over\" or \"under\", but the line ends"
-  expect complaint("left over 1 twice") == "expected \"over\" or \"under\", but found \"twice\""
-  expect complaint("left over 0") == "expected how many strands, from one up, but found \"0\""
-  expect complaint("left over -1") == "expected how many strands, from one up, but found \"-1\""
-  expect complaint("second from top over 1") == "expected \"left\" or \"right\", but found \"top\""
-  expect complaint("strand 3 right over strand 2")
+  expect problem_with("strand 6 over 1") == "there's no strand 6, since they go from 1 to 5"
+  expect problem_with("strand 0 over 1") == "there's no strand 0, since they go from 1 to 5"
+  expect problem_with("left back over 1") == "a strand can't go \"back\" before it has moved"
+  expect problem_with("left") == "expected \"over\" or \"under\", but the line ends"
+  expect problem_with("left over 1 twice") == "expected \"over\" or \"under\", but found \"twice\""
+  expect problem_with("left over 0") == "expected how many strands, from one up, but found \"0\""
+  expect problem_with("left over -1") == "expected how many strands, from one up, but found \"-1\""
+  expect problem_with("second from top over 1")
+    == "expected \"left\" or \"right\", but found \"top\""
+  expect problem_with("strand 3 right over strand 2")
     == "strand 2 lies to the left, but the move says to go right"
-  expect complaint("left over 1 back under strand 3")
+  expect problem_with("left over 1 back under strand 3")
     == "strand 3 lies to the right, but the move says to go left"
-  expect complaint("left over 2 {each("left", "right")} under {each("1", "strand 2")}")
+  expect problem_with("left over 2 {each("left", "right")} under {each("1", "strand 2")}")
     .starts_with("each move needs its own line")
-  expect complaint("left over strand 0") == "there's no strand 0, since they go from 1 to 5"
-  expect complaint("left over strand")
+  expect problem_with("left over strand 0") == "there's no strand 0, since they go from 1 to 5"
+  expect problem_with("left over strand")
     == "expected how many strands, from one up, but the line ends"
-  expect complaint("hello").starts_with("expected a strand")
+  expect problem_with("hello").starts_with("expected a strand")
 }
 
 test "only the words that pick up the strand are held to the singular and to their order" {
-  expect complaint("Take {each("the left ribbons", "both strands", "strands 1 and 2")} over one.")
-    .starts_with("a move takes one strand")
-  expect complaint("Take ribbon 2 and the left ribbon over one.")
+  expect problem_with(
+    "Take {each("the left ribbons", "both strands", "strands 1 and 2")} over one."
+  ).starts_with("a move takes one strand")
+  expect problem_with("Take ribbon 2 and the left ribbon over one.")
     .starts_with("\"left\" can't come between the number and \"ribbon\"")
-  expect complaint("Take the left strand across two strands.")
+  expect problem_with("Take the left strand across two strands.")
     == "expected \"over\" or \"under\", but found \"across\""
   expect reworded("Take the second strand right over two strands, to the left under one strand.")
     == "Take the second strand from the left, and bring it to the right over two and back under one."
@@ -107,12 +107,12 @@ test "a pick-up with several mistakes is refused for the one that ranks first" {
     ("Take the ninth from the top", "expected \"left\" or \"right\""),
   )
 
-  expect complaint("{pickup} over nine.").starts_with(message)
+  expect problem_with("{pickup} over nine.").starts_with(message)
 }
 
 test "from right to left is explained even if its first or last word runs on" {
   pickup = each("strand 3from right to left", "strand 3 from the right to the leftmost")
-  expect complaint("{pickup} over one").starts_with("write \"to the left\" for a direction")
+  expect problem_with("{pickup} over one").starts_with("write \"to the left\" for a direction")
 }
 
 type SmallCount = Int where 1 <= it <= 11

@@ -1,5 +1,5 @@
 import ./crossings { Side, StrandCount, starting_order }
-import ./helpers { fitted, pattern_of, stories, times, undone, with_ends, word }
+import ./helpers { fitted, pattern_of, row_after, stories, times, undone, with_ends, word }
 
 test "the plait that's drawn is the one that the hands make, in whole color repeats" (
   strands: StrandCount,
@@ -66,9 +66,9 @@ test "a cycle that cancels altogether draws straight ribbons, however often it's
 }
 
 test "a plait may have 50,000 crossings before canceling, and no more" {
-  three = [true, false, true]
-  expect Plait.of(pattern_of(3, three, times(word([1, -2]), 25)), 1000).rows.size == 50_000
-  expect Plait.of(pattern_of(3, three, times(word([1, -1]), 25) + word([2])), 981) fails TooLong {
+  is_dark = [true, false, true]
+  expect Plait.of(pattern_of(3, is_dark, times(word([1, -2]), 25)), 1000).rows.size == 50_000
+  expect Plait.of(pattern_of(3, is_dark, times(word([1, -1]), 25) + word([2])), 981) fails TooLong {
     cycles: 981,
     crossings: 50_031,
   }
@@ -107,12 +107,6 @@ test "crossings cancel and pack across the joins" {
     == [word([1, 3])]
 }
 
-fn colors_after(is_dark: [Bool], made: [Crossing]) -> List<Bool> {
-  var row = copy is_dark
-  for crossing in made { row.swap(crossing.gap, crossing.gap + 1) }
-  row
-}
-
 test "with a set-up and a finish, the plait is what the hands make, and only cycles are counted" (
   strands: StrandCount,
   is_dark: [Bool; 12],
@@ -130,9 +124,9 @@ test "with a set-up and a finish, the plait is what the hands make, and only cyc
   expect stories(strands, plait.rows.flat_map(row => row))
     == stories(strands, cancel.cancel(set_up + times(cycle, plait.cycles) + finish))
 
-  start = colors_after(is_dark[..strands], set_up)
+  start = row_after(is_dark[..strands], set_up)
   for cycles in 1..=plait.color_repeat {
-    expect (colors_after(start, times(cycle, cycles)) == start) == (cycles == plait.color_repeat)
+    expect (row_after(start, times(cycle, cycles)) == start) == (cycles == plait.color_repeat)
   }
 
   expect plait.cycles == Plait.of(pattern_of(strands, start, cycle)).cycles
@@ -150,8 +144,7 @@ test "a set-up takes each ribbon to the fate of its new place, and a finish chan
   by_place = Plait.of(plain, 1).weave
   weave = Plait.of(with_ends(plain, set_up, fitted(strands, closing)), 1).weave
 
-  var ribbon_at = starting_order(strands)
-  for crossing in set_up { ribbon_at.swap(crossing.gap, crossing.gap + 1) }
+  ribbon_at = row_after(starting_order(strands), set_up)
   expect weave.main == by_place.main.map(place => ribbon_at[place]).sorted()
   expect weave.groups
     == by_place.groups.map(group => group.map(place => ribbon_at[place]).sorted()).sorted()

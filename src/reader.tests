@@ -1,5 +1,5 @@
 import ./crossings { Crossing }
-import ./helpers { complaint }
+import ./helpers { complaint, three_colors }
 
 const sample = """
   # The one that everyone learns first.
@@ -20,11 +20,10 @@ test "a pattern has a title, ribbons and moves" {
 }
 
 test "a mistake is reported with its line" {
-  three = "colors: red, tan, blue\n"
   expect complaint("") == no_colors
-  expect complaint("\nleft over 1\n" + three) == "line 2: {no_colors}"
-  expect complaint(three) == "the pattern has no moves"
-  expect complaint(three + three) == "line 2: \"colors:\" is given twice"
+  expect complaint("\nleft over 1\n" + three_colors) == "line 2: {no_colors}"
+  expect complaint(three_colors) == "the pattern has no moves"
+  expect complaint(three_colors + three_colors) == "line 2: \"colors:\" is given twice"
   expect complaint("title: a\ntitle: b") == "line 2: \"title:\" is given twice"
   expect complaint("size: 3") == "line 1: expected \"title:\" or \"colors:\", but found \"size:\""
   expect complaint("colors: red tan blue").starts_with("line 1: \"red tan blue\" isn't a color")
@@ -32,12 +31,12 @@ test "a mistake is reported with its line" {
   expect complaint("colors: red, #0008, blue").starts_with("line 1: \"#0008\" is see-through")
   expect complaint("colors: red, tan, #0000fffe")
     .starts_with("line 1: \"#0000fffe\" is see-through")
-  expect complaint(three + "left over")
+  expect complaint(three_colors + "left over")
     == "line 2: expected how many strands, from one up, but the line ends"
-  expect complaint(three + "\nleft over 1 under 2")
+  expect complaint(three_colors + "\nleft over 1 under 2")
     == "line 3: the strand can't go under 2, since it has 1 to its right"
   huge = Int.max_value()
-  expect complaint(three + "left over {huge} over {huge} under strand 2")
+  expect complaint(three_colors + "left over {huge} over {huge} under strand 2")
     == "line 2: the strand can't go over {huge}, since it has 2 to its right"
 }
 

@@ -79,11 +79,11 @@ test "the strand in hand has the only arrow" {
 }
 
 test "only the loose strand is dashed" {
-  three = "colors: red, gold, teal\nleft over 1\n"
-  (woven, _) = drawn(three + "right over 1").cut_text("Step 1")
+  one_move = "colors: red, gold, teal\nleft over 1\n"
+  (woven, _) = drawn(one_move + "right over 1").cut_text("Step 1")
   expect not woven.contains("stroke-width=\"2.5\"") and not woven.contains("dashed")
 
-  (loose, _) = drawn(three).cut_text("Step 1")
+  (loose, _) = drawn(one_move).cut_text("Step 1")
   dashes = loose.lines().filter(line => line.contains("stroke-width=\"2.5\""))
   expect not dashes.is_empty() and dashes.all(dash => dash.starts_with("<path d=\"M68 "))
   expect loose.contains("The loose strands are dashed")

@@ -1,13 +1,12 @@
-import ./helpers { complaint }
+import ./helpers { complaint, five_colors }
 import ./pattern { Pattern }
 import ./reader
 
-const five = "colors: red, tan, blue, gold, teal\n"
 const move = "Take the leftmost strand over one."
 
 // The pattern that has this one line on five strands, or none if it's refused.
 fn read(line: Str) -> Pattern? {
-  reader.parse(five + line) catch _ { return none }
+  reader.parse(five_colors + line) catch _ { return none }
 }
 
 // Ways to write a step number that can't be anything else.
@@ -26,7 +25,7 @@ fn marked(digits: Str) -> List<Text> {
 fn labels(digits: Str) -> List<Text> { marked(digits) + [Text(digits)] }
 
 test "every step number from 1 to 999 leaves the move as it is" {
-  plain = reader.parse(five + move)
+  plain = reader.parse(five_colors + move)
   for number in 1..=999 {
     for label in labels("{number}") { expect read("{label} {move}") == plain }
   }
@@ -34,12 +33,12 @@ test "every step number from 1 to 999 leaves the move as it is" {
 
 test "a step number may be indented, have leading zeros, and be set apart by spaces or tabs" {
   (label, gap) = (each(labels("07")), each(" ", "\t", "  \t "))
-  expect read("  {label}{gap}{move}") == reader.parse(five + move)
+  expect read("  {label}{gap}{move}") == reader.parse(five_colors + move)
 }
 
 test "any other number is refused" {
   for label in labels(each("0", "000", "1000", "9".repeat(30))) {
-    expect complaint("{five}{label} {move}") == "line 2: a step number is 1 to 999"
+    expect complaint("{five_colors}{label} {move}") == "line 2: a step number is 1 to 999"
   }
 }
 
@@ -66,11 +65,11 @@ test "so is any other label" {
     "Step 1 Step 2 ",
   )
 
-  expect complaint("{five}{label}{move}").starts_with("line 2: ")
+  expect complaint("{five_colors}{label}{move}").starts_with("line 2: ")
 }
 
 test "a move that's numbered with # is a comment" {
-  expect read("#1 Take the leftmost strand over two.\n{move}") == reader.parse(five + move)
+  expect read("#1 Take the leftmost strand over two.\n{move}") == reader.parse(five_colors + move)
 }
 
 test "only a move takes a step number" {
@@ -87,21 +86,22 @@ test "only a move takes a step number" {
   )
 
   for label in labels("2") {
-    expect complaint("{five}2 times:\n{move}\n{label} {other}\n{move}\nend")
+    expect complaint("{five_colors}2 times:\n{move}\n{label} {other}\n{move}\nend")
       == "line 4: only a move takes a step number, and \"{other}\" isn't one"
   }
 }
 
 test "a step number needs a move after it, and the ribbons above it" {
   label = each(labels("3"))
-  expect complaint("{five}{label} \t\n{move}") == "line 2: this step number has no move after it"
-  expect complaint("{five}{label} # Later\n{move}").starts_with("line 2: expected a strand")
-  expect complaint("{label} {move}\n{five}").starts_with("line 1: the ribbons come before")
+  expect complaint("{five_colors}{label} \t\n{move}")
+    == "line 2: this step number has no move after it"
+  expect complaint("{five_colors}{label} # Later\n{move}").starts_with("line 2: expected a strand")
+  expect complaint("{label} {move}\n{five_colors}").starts_with("line 1: the ribbons come before")
 }
 
 test "after a step number, a move's own number still names its strand" {
   (label, words) = (each(labels("4")), each("from left over 2", "right over 1"))
-  expect read("{label} 2 {words}") == reader.parse("{five}strand 2 {words}")
+  expect read("{label} 2 {words}") == reader.parse("{five_colors}strand 2 {words}")
 }
 
 test "a bare number still names a strand where the rest is no move" {
@@ -115,26 +115,26 @@ test "a bare number still names a strand where the rest is no move" {
     "right over strand 5",
   )
 
-  expect read("2 {words}") == reader.parse("{five}strand 2 {words}")
+  expect read("2 {words}") == reader.parse("{five_colors}strand 2 {words}")
 }
 
 test "but not before a comma" {
   words = each("to the left over 1", "from left over 2", "right over strand 5")
-  expect complaint("{five}2 , {words}").starts_with("line 2: \"2\" could count the step")
+  expect complaint("{five_colors}2 , {words}").starts_with("line 2: \"2\" could count the step")
 }
 
 test "a bare number before a side is a step number if that strand can't make the move" {
   (number, words) =
     each((1, "left over 1"), (2, "left over 2"), (5, "right over 1"), (6, "left over 1"))
-  expect read("{number} {words}") == reader.parse(five + words)
+  expect read("{number} {words}") == reader.parse(five_colors + words)
 }
 
 test "a line that can be made both ways is refused, with wordings that work" {
   words = each("right over 1", "Left under one.", "strand right over 1", ", left over 1")
-  expect complaint("{five}2{each(" ", "\t")}{words}")
+  expect complaint("{five_colors}2{each(" ", "\t")}{words}")
     == "line 2: \"2\" could mean two things: write \"2.\" for a step number, or \"strand 2\" for the strand that moves"
-  expect reader.parse("{five}2. {words}") == reader.parse(five + words)
-  expect reader.parse("{five}strand 2 {words}").cycle.passages[0].steps[0].move.start == 1
+  expect reader.parse("{five_colors}2. {words}") == reader.parse(five_colors + words)
+  expect reader.parse("{five_colors}strand 2 {words}").cycle.passages[0].steps[0].move.start == 1
 }
 
 test "a bare number doesn't stand in for the strand that a sentence leaves out" {
@@ -148,30 +148,30 @@ test "a bare number doesn't stand in for the strand that a sentence leaves out" 
 
   expect read(sentence) is none
   for number in 1..=5 {
-    expect complaint("{five}{number} {sentence}") == complaint(five + sentence)
+    expect complaint("{five_colors}{number} {sentence}") == complaint(five_colors + sentence)
   }
 }
 
 test "a mistake after a bare number is explained as the number was meant" {
   wrong = each("Take the middle strand over one.", "left over 9", "rightmost", "strand 9 over 1")
-  expect complaint("{five}{each(1, 3, 12)} {wrong}") == complaint(five + wrong)
-  expect complaint("{five}7 from left over 1")
+  expect complaint("{five_colors}{each(1, 3, 12)} {wrong}") == complaint(five_colors + wrong)
+  expect complaint("{five_colors}7 from left over 1")
     == "line 2: there's no strand 7, since they go from 1 to 5"
 }
 
 test "a number that's set apart is refused even if no move follows it" {
-  expect complaint(five + each("Second,", "And then second take the strand."))
+  expect complaint(five_colors + each("Second,", "And then second take the strand."))
     .starts_with("line 2: \"second\" could count the step")
 }
 
 test "a number that's set apart is reported before any other mistake in its move" {
-  expect complaint("{five}Two, take the strands over nine.")
+  expect complaint("{five_colors}Two, take the strands over nine.")
     .starts_with("line 2: \"two\" could count the step")
 }
 
 test "a bare number is a step number if a filler follows its noun" {
   words = each("strand and to the left over 1", "strand, and bring it to the left over 1")
-  expect complaint("{five}2 {words}").starts_with("line 2: expected a strand")
+  expect complaint("{five_colors}2 {words}").starts_with("line 2: expected a strand")
 }
 
 // Every line of up to three of these words, and then one of these endings.
