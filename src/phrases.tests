@@ -1,5 +1,6 @@
 import ./caption { describe }
-import ./helpers { complaint, five_colors, pattern_with }
+import ./helpers { pattern_with }
+import ./wording_helpers { problem_with }
 
 fn parse(phrase: Str, strands: StrandCount) -> Move {
   pattern_with(strands, phrase).cycle.passages[0].steps[0].move
@@ -7,9 +8,6 @@ fn parse(phrase: Str, strands: StrandCount) -> Move {
 
 // Parses a move on five strands, and words it again.
 fn reworded(phrase: Str) -> Text { describe(parse(phrase, 5), 5) }
-
-// Why a move on five strands is refused.
-fn problem_with(phrase: Str) -> Text { complaint(five_colors + phrase).trim_prefix("line 2: ") }
 
 test "a move can be a sentence or a shorthand" {
   phrase = each(
@@ -93,26 +91,6 @@ test "only the words that pick up the strand are held to the singular and to the
     == "expected \"over\" or \"under\", but found \"across\""
   expect reworded("Take the second strand right over two strands, to the left under one strand.")
     == "Take the second strand from the left, and bring it to the right over two and back under one."
-}
-
-test "a pick-up with several mistakes is refused for the one that ranks first" {
-  (pickup, message) = each(
-    ("Take 2 from right to left strands", "a move takes one strand, so \"strands\""),
-    ("Take two from right to left", "write \"to the left\" for a direction"),
-    ("Take two or one", "\"two\" could be a count"),
-    ("Take one or two", "\"one\" could mean any strand"),
-    ("Take the second right strand or two", "\"two\" could be a count"),
-    ("Take the second right strand", "\"right\" can't come between"),
-    ("Lift the ninth right", "\"ninth right\" could mean two things"),
-    ("Take the ninth from the top", "expected \"left\" or \"right\""),
-  )
-
-  expect problem_with("{pickup} over nine.").starts_with(message)
-}
-
-test "from right to left is explained even if its first or last word runs on" {
-  pickup = each("strand 3from right to left", "strand 3 from the right to the leftmost")
-  expect problem_with("{pickup} over one").starts_with("write \"to the left\" for a direction")
 }
 
 type SmallCount = Int where 1 <= it <= 11

@@ -1,6 +1,10 @@
+// Numbers that open a move's line: which are step numbers, which name a strand, and which are
+// refused.
+import ./crossings { Side }
 import ./helpers { complaint, five_colors }
 import ./pattern { Pattern }
 import ./reader
+import ./wording_helpers { made, nth, nth_from, over_one, spelled }
 
 const move = "Take the leftmost strand over one."
 
@@ -157,6 +161,60 @@ test "a mistake after a bare number is explained as the number was meant" {
   expect complaint("{five_colors}{each(1, 3, 12)} {wrong}") == complaint(five_colors + wrong)
   expect complaint("{five_colors}7 from left over 1")
     == "line 2: there's no strand 7, since they go from 1 to 5"
+}
+
+test "digits before a side name a strand after a step number, and are refused without one" {
+  (number, side) = (each(2..=11), each(Side.all))
+  for label in ["1.", "1"] {
+    expect made(12, "{label} {number} {side.name} over 1") == over_one(number - 1, side)
+  }
+
+  expect made(12, "{number} {side.name} over 1") is none
+}
+
+test "a bare number before \"from\" counts the strands from that side" {
+  (number, side) = (each(2..=11), each(Side.all))
+  expect made(12, "{number} from {side.name} over 1")
+    == over_one(nth_from(side, number, 12), side.opposite())
+}
+
+test "a number that's set apart before a move is a step number, or the line is refused" {
+  (number, side) = (each(1..=12), each(Side.all).name)
+  endings: List<Text> = [
+    "strand from the {side} over one",
+    "take the ribbon from the {side} over one",
+    "to the {side} over one",
+    "{side} over one",
+    "{side}most strand over one",
+    "over strand 3",
+  ]
+
+  for mark in [",", " ,", " take", " Bring", " the", " and", " then"] {
+    for rest in endings.map(ending => "{mark} {ending}") {
+      for written in ["{number}", Text(spelled[number]), Text(nth[number - 1])] {
+        for opening in ["3. ", "Step 3 ", "3 ", "And ", "then ", "And then, ", "3) Then "] {
+          expect made(12, "{opening}{written}{rest}") is none
+        }
+
+        // Only digits and a space make a step number. Before a comma, the line may be refused too.
+        read_as = made(12, "{written}{rest}")
+        is_step_number = written == "{number}" and mark != ","
+        meant = if is_step_number { made(12, "1.{rest}") } else { none }
+        expect read_as == meant or (mark == " ," and read_as is none)
+      }
+    }
+  }
+}
+
+test "a number that opens a move names the strand, if it isn't set apart" {
+  (number, side) = (each(2..=11), each(Side.all))
+  meant = nth_from(side, number, 12)
+  for opening in ["", "3. ", "Then "] {
+    for pickup in ["{number}", Text(nth[number - 1]), "{nth[number - 1]} strand"] {
+      expect made(12, "{opening}{pickup} from the {side.name}, then over one.")
+        == over_one(meant, side.opposite())
+    }
+  }
 }
 
 test "a number that's set apart is refused even if no move follows it" {
