@@ -95,7 +95,7 @@ fn check_every_split(strands: StrandCount, cycle: [Crossing]) {
   }
 }
 
-test "every cycle of up to five crossings on four strands" {
+test "the search agrees with trying every split, for up to five crossings on four strands" {
   set_time_limit(120s)
   var cycles: List<List<Int>> = [[]]
   for _ in 0..5 {
@@ -106,7 +106,10 @@ test "every cycle of up to five crossings on four strands" {
 
 type FewStrands = Int where 3 <= it <= 6
 
-test "any cycle" (strands: FewStrands, picks: List<(u8, Side)>) {
+test "the search agrees with trying every split, for any cycle" (
+  strands: FewStrands,
+  picks: List<(u8, Side)>,
+) {
   check_every_split(strands, fitted(strands, picks))
 }
 
@@ -123,12 +126,16 @@ fn layered(heights: [u8], gaps: [Crossing]) -> List<Crossing> {
   cycle
 }
 
-test "strands in layers" (strands: FewStrands, heights: [u8; 6], picks: List<(u8, Side)>) {
+test "the search agrees with trying every split, for strands in layers" (
+  strands: FewStrands,
+  heights: [u8; 6],
+  picks: List<(u8, Side)>,
+) {
   check_every_split(strands, layered(heights[..strands], fitted(strands, picks.first_items(8))))
 }
 
 // Generated lists are mostly too short to join this many strands, so these draw their own.
-test "seven to twelve strands, woven at random and in layers" {
+test "the search agrees with trying every split, for seven to twelve strands" {
   set_time_limit(120s)
   strands = each(7..=12)
   var rng = random.new(strands)

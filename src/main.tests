@@ -638,7 +638,8 @@ test "in the saved SVG, the ribbon on top is the one that's seen" (
   with_tool(() => check_sheet(strands, [first] + others.first_items(4), cycles))
 }
 
-test "so it is when twelve strands cross side by side" with scenarios {
+test "the ribbon on top is the one that's seen when twelve strands cross side by side"
+    with scenarios {
   gestures = [0, 2, 4, 6, 8, 10, 1, 3, 5, 7, 9].map(start => Gesture {
     start: u8(start),
     first: (:right, start % 4 < 2),

@@ -22,7 +22,7 @@ test "a run's count is 2 to 100 in digits, or two to twelve, in any letter case"
   }
 }
 
-test "any other count is refused" {
+test "a run's count is refused if it's out of range or isn't a plain number" {
   count = each(
     "",
     "0",

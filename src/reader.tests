@@ -95,7 +95,9 @@ test "the kind of line break changes neither the pattern nor a mistake's line" {
   check_breaks(List.filled(every_kind_of_line.size, each(Break.all)))
 }
 
-test "nor does any mix of line breaks" (breaks: [Break; 15]) { check_breaks(breaks) }
+test "a mix of line breaks changes neither the pattern nor a mistake's line" (breaks: [Break; 15]) {
+  check_breaks(breaks)
+}
 
 test "a damaged pattern is read or refused, without a panic" (position: u16, piece: Text) {
   at = Int(position) % sample.size

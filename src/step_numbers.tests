@@ -40,13 +40,13 @@ test "a step number may be indented, have leading zeros, and be set apart by spa
   expect read("  {label}{gap}{move}") == reader.parse(five_colors + move)
 }
 
-test "any other number is refused" {
+test "a step number outside 1 to 999 is refused" {
   for label in labels(each("0", "000", "1000", "9".repeat(30))) {
     expect complaint("{five_colors}{label} {move}") == "line 2: a step number is 1 to 999"
   }
 }
 
-test "so is any other label" {
+test "a label that isn't written as a step number is refused" {
   label = each(
     "1.",
     "1)",
@@ -108,7 +108,7 @@ test "after a step number, a move's own number still names its strand" {
   expect read("{label} 2 {words}") == reader.parse("{five_colors}strand 2 {words}")
 }
 
-test "a bare number still names a strand where the rest is no move" {
+test "a bare number names a strand where the rest is no move" {
   words = each(
     "from left over 2",
     "FROM the right under one.",
@@ -122,7 +122,7 @@ test "a bare number still names a strand where the rest is no move" {
   expect read("2 {words}") == reader.parse("{five_colors}strand 2 {words}")
 }
 
-test "but not before a comma" {
+test "a bare number before a comma never names a strand" {
   words = each("to the left over 1", "from left over 2", "right over strand 5")
   expect complaint("{five_colors}2 , {words}").starts_with("line 2: \"2\" could count the step")
 }
