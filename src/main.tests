@@ -11,6 +11,35 @@ import ./viewer { Seen, barred_steps, captions, look_at, palette }
 
 const everyday_plait = "colors: red, gold, teal\nleft over 1\nright over 1\n"
 
+const everyday_report = """
+  One cycle is 2 moves on 3 strands, and makes 2 crossings.
+  The colors repeat after 3 cycles.
+  Every strand is woven in.
+
+  """
+
+const loaf_moves: List<Text> = [
+  "Take strand 6 over strand 1.",
+  "Take strand 2 over strand 6.",
+  "Take strand 1 over strand 3.",
+  "Take strand 5 over strand 1.",
+  "Take strand 6 over strand 4.",
+]
+
+// The six-strand loaf, with its moves in these words. The first is the set-up.
+fn loaf(moves: [Text]) -> Text {
+  top = "title: Six-strand loaf\ncolors: crimson, crimson, crimson, ivory, ivory, ivory"
+  "{top}\nset-up:\n{moves[0]}\ncycle:\n{moves[1..].join("\n")}\n"
+}
+
+const loaf_report = """
+  The set-up is 1 move, and makes 5 crossings.
+  One cycle is 4 moves on 6 strands, and makes 12 crossings.
+  The colors repeat after 1 cycle.
+  Every strand is woven in.
+
+  """
+
 fn with_tool(scene: fn()) {
   scenarios.run(main, autostart: false, files: [("three", everyday_plait)], scene)
 }
@@ -19,12 +48,7 @@ test "the report on a three-strand plait" with scenarios {
   with_tool(() => {
     result = run_command("three")
     expect result.exit_code == 0
-    expect result.stderr == """
-      One cycle is 2 moves on 3 strands, and makes 2 crossings.
-      The colors repeat after 3 cycles.
-      Every strand is woven in.
-
-      """
+    expect result.stderr == everyday_report
     expect run_command("-", input: everyday_plait) == result
   })
 }
@@ -104,12 +128,8 @@ fn refusal(strands: Int, moves: Str) -> Text {
 
 test "the everyday plait can be written by naming the strands that are crossed" with scenarios {
   with_tool(() => {
-    expect run_moves(3, "Take strand 1 over strand 2.\nTake strand 3 over strand 2.").stderr == """
-      One cycle is 2 moves on 3 strands, and makes 2 crossings.
-      The colors repeat after 3 cycles.
-      Every strand is woven in.
-
-      """
+    expect run_moves(3, "Take strand 1 over strand 2.\nTake strand 3 over strand 2.").stderr
+      == everyday_report
   })
 }
 
@@ -347,40 +367,14 @@ test "a run that's left open, or that holds another, is refused" with scenarios 
 }
 
 test "the six-strand loaf repeats after one cycle, and is woven" with scenarios {
-  loaf = """
-    title: Six-strand loaf
-    colors: crimson, crimson, crimson, ivory, ivory, ivory
-    set-up:
-    Take strand 6 over strand 1.
-    cycle:
-    Take strand 2 over strand 6.
-    Take strand 1 over strand 3.
-    Take strand 5 over strand 1.
-    Take strand 6 over strand 4.
-    """
   with_tool(() => {
-    expect run_command("- -o p.svg", input: loaf) == CommandResult {
-      stderr: """
-        The set-up is 1 move, and makes 5 crossings.
-        One cycle is 4 moves on 6 strands, and makes 12 crossings.
-        The colors repeat after 1 cycle.
-        Every strand is woven in.
-
-        """,
-    }
+    expect run_command("- -o p.svg", input: loaf(loaf_moves))
+      == CommandResult { stderr: loaf_report }
   })
 }
 
 test "the loaf's captions set each strand apart from its direction, and can be pasted"
     with scenarios {
-  named: List<Text> = [
-    "Take strand 6 over strand 1.",
-    "Take strand 2 over strand 6.",
-    "Take strand 1 over strand 3.",
-    "Take strand 5 over strand 1.",
-    "Take strand 6 over strand 4.",
-  ]
-
   worded: List<Text> = [
     "Take the rightmost strand over five.",
     "Take the second strand from the left, and bring it to the right over four.",
@@ -389,19 +383,9 @@ test "the loaf's captions set each strand apart from its direction, and can be p
     "Take the rightmost strand over two.",
   ]
 
-  top = "title: Six-strand loaf\ncolors: crimson, crimson, crimson, ivory, ivory, ivory"
   with_tool(() => {
-    for moves in [named, worded] {
-      loaf = "{top}\nset-up:\n{moves[0]}\ncycle:\n{moves[1..].join("\n")}\n"
-      expect run_command("- -o p.svg", input: loaf) == CommandResult {
-        stderr: """
-          The set-up is 1 move, and makes 5 crossings.
-          One cycle is 4 moves on 6 strands, and makes 12 crossings.
-          The colors repeat after 1 cycle.
-          Every strand is woven in.
-
-          """,
-      }
+    for moves in [loaf_moves, worded] {
+      expect run_command("- -o p.svg", input: loaf(moves)) == CommandResult { stderr: loaf_report }
 
       expect captions(read_file("p.svg") else panic("the sheet is saved")) == worded
     }
@@ -452,14 +436,7 @@ test "one crossing in the finish can take a plait over the limit" with scenarios
 test "a recipe can be pasted with its step numbers" with scenarios {
   moves = "1. Take the leftmost strand over one.\n2. Take the rightmost strand over one."
   with_tool(() => {
-    expect run_moves(3, moves) == CommandResult {
-      stderr: """
-        One cycle is 2 moves on 3 strands, and makes 2 crossings.
-        The colors repeat after 3 cycles.
-        Every strand is woven in.
-
-        """,
-    }
+    expect run_moves(3, moves) == CommandResult { stderr: everyday_report }
   })
 }
 
@@ -486,27 +463,10 @@ test "a number that could be a step's or a strand's is refused" with scenarios {
 }
 
 test "moves may be numbered in any part" with scenarios {
-  loaf = """
-    title: Six-strand loaf
-    colors: crimson, crimson, crimson, ivory, ivory, ivory
-    set-up:
-    Step 1: Take strand 6 over strand 1.
-    cycle:
-    1) Take strand 2 over strand 6.
-    2) Take strand 1 over strand 3.
-    3) Take strand 5 over strand 1.
-    4) Take strand 6 over strand 4.
-    """
+  labels = ["Step 1:", "1)", "2)", "3)", "4)"]
+  numbered = List.filled_by(5, at => "{labels[at]} {loaf_moves[at]}")
   with_tool(() => {
-    expect run_command("- -o p.svg", input: loaf) == CommandResult {
-      stderr: """
-        The set-up is 1 move, and makes 5 crossings.
-        One cycle is 4 moves on 6 strands, and makes 12 crossings.
-        The colors repeat after 1 cycle.
-        Every strand is woven in.
-
-        """,
-    }
+    expect run_command("- -o p.svg", input: loaf(numbered)) == CommandResult { stderr: loaf_report }
   })
 }
 
@@ -547,14 +507,7 @@ test "a mistake on a numbered line is reported with the line of the pattern" wit
 test "an unusual line break after a title or a comment hides no move" with scenarios {
   source = "colors: crimson, gold, teal\ntitle: Everyday plait\u{2028}left over 1\n# The second half\rright over 1\n"
   with_tool(() => {
-    expect run_command("- -o p.svg", input: source) == CommandResult {
-      stderr: """
-        One cycle is 2 moves on 3 strands, and makes 2 crossings.
-        The colors repeat after 3 cycles.
-        Every strand is woven in.
-
-        """,
-    }
+    expect run_command("- -o p.svg", input: source) == CommandResult { stderr: everyday_report }
   })
 }
 
