@@ -3,13 +3,8 @@ import file_details
 import server/scenarios {
   CommandResult, check_all_or_nothing, read_file, read_file_bytes, run_command, write_file,
 }
-import ./cancel
-import ./crossings { Crossing, Side, StrandCount, starting_order }
-import ./helpers { row_after, stories, times }
-import ./loose
-import ./viewer { Seen, barred_steps, captions, look_at, palette }
 
-const everyday_plait = "colors: red, gold, teal\nleft over 1\nright over 1\n"
+pub const everyday_plait = "colors: red, gold, teal\nleft over 1\nright over 1\n"
 
 const everyday_report = """
   One cycle is 2 moves on 3 strands, and makes 2 crossings.
@@ -18,7 +13,7 @@ const everyday_report = """
 
   """
 
-const loaf_moves: List<Text> = [
+pub const loaf_moves: List<Text> = [
   "Take strand 6 over strand 1.",
   "Take strand 2 over strand 6.",
   "Take strand 1 over strand 3.",
@@ -27,12 +22,12 @@ const loaf_moves: List<Text> = [
 ]
 
 // The six-strand loaf, with its moves in these words. The first is the set-up.
-fn loaf(moves: [Text]) -> Text {
+pub fn loaf(moves: [Text]) -> Text {
   top = "title: Six-strand loaf\ncolors: crimson, crimson, crimson, ivory, ivory, ivory"
   "{top}\nset-up:\n{moves[0]}\ncycle:\n{moves[1..].join("\n")}\n"
 }
 
-const loaf_report = """
+pub const loaf_report = """
   The set-up is 1 move, and makes 5 crossings.
   One cycle is 4 moves on 6 strands, and makes 12 crossings.
   The colors repeat after 1 cycle.
@@ -40,7 +35,7 @@ const loaf_report = """
 
   """
 
-fn with_tool(scene: fn()) {
+pub fn with_tool(scene: fn()) {
   scenarios.run(main, autostart: false, files: [("three", everyday_plait)], scene)
 }
 
@@ -373,25 +368,6 @@ test "the six-strand loaf repeats after one cycle, and is woven" with scenarios 
   })
 }
 
-test "the loaf's captions set each strand apart from its direction, and can be pasted"
-    with scenarios {
-  worded: List<Text> = [
-    "Take the rightmost strand over five.",
-    "Take the second strand from the left, and bring it to the right over four.",
-    "Take the leftmost strand over two.",
-    "Take the second strand from the right, and bring it to the left over four.",
-    "Take the rightmost strand over two.",
-  ]
-
-  with_tool(() => {
-    for moves in [loaf_moves, worded] {
-      expect run_command("- -o p.svg", input: loaf(moves)) == CommandResult { stderr: loaf_report }
-
-      expect captions(read_file("p.svg") else panic("the sheet is saved")) == worded
-    }
-  })
-}
-
 test "neither the set-up nor the finish weaves a strand in" with scenarios {
   cycle = "Cycle:\nTake the leftmost strand over one.\nTake strand 3 to the left over one.\n"
   with_tool(() => {
@@ -532,231 +508,6 @@ test "the picture is printed or saved" with scenarios {
   })
 }
 
-// A move, as the place where it starts and the side and level of each pass.
-data Gesture { start: u8, first: (Side, Bool), passes: List<(Side, Bool)> }
-
-// Its line in a pattern, and its crossings. A hand that's at an edge turns around.
-fn Gesture.perform(self, strands: StrandCount) -> (Text, List<Crossing>) {
-  var place = Int(@start) % strands, made = List<Crossing>()
-  var line = "strand {place + 1}"
-  for (wanted, is_over) in [@first] + @passes.first_items(6) {
-    goes_right = place == 0 or (wanted is :right and place < strands - 1)
-    line.add(" to the {if goes_right { "right" } else { "left" }}")
-    line.add(" {if is_over { "over" } else { "under" }} 1")
-    made.push(Crossing {
-      gap: if goes_right { place } else { place - 1 },
-      top: if goes_right == is_over { :left } else { :right },
-    })
-
-    place += if goes_right { 1 } else { -1 }
-  }
-
-  (line, made)
-}
-
-// Saves a sheet, and expects each of its pictures to look as these moves would leave real ribbons.
-fn check_sheet(strands: StrandCount, gestures: [Gesture], cycles: Int) {
-  moves = gestures.map(gesture => gesture.perform(strands))
-  lines = moves.map(move => move.0)
-  write_file("p.braid", "colors: {palette[..strands].join(", ")}\n{lines.join("\n")}")
-  expect run_command("p.braid -o p.svg --cycles {cycles}").exit_code == 0
-  seen = look_at(read_file("p.svg") else panic("the sheet is saved"))
-  expect seen.size == 1 + moves.size
-
-  cycle = moves.flat_map(move => move.1)
-  weave = loose.examine(strands, cancel.steady_cycle(cycle))
-  var numbers = List.filled_by(strands, strand => strand + 1)
-  expect seen[0] == Seen {
-    numbers,
-    marked: starting_order(strands).filter(strand => weave.is_loose(strand)),
-    stories: stories(strands, cancel.cancel(times(cycle, cycles))),
-  }
-
-  for at, (_, made) in moves {
-    in_hand = Int(gestures[at].start) % strands
-    expect seen[at + 1] == Seen { numbers, marked: [in_hand], stories: stories(strands, made) }
-    numbers = row_after(numbers, made)
-  }
-}
-
-type FewCycles = Int where 1 <= it <= 4
-
-test "in the saved SVG, the ribbon on top is the one that's seen" (
-  strands: StrandCount,
-  first: Gesture,
-  others: List<Gesture>,
-  cycles: FewCycles,
-) with scenarios {
-  set_time_limit(120s)
-  with_tool(() => check_sheet(strands, [first] + others.first_items(4), cycles))
-}
-
-test "the ribbon on top is the one that's seen when twelve strands cross side by side"
-    with scenarios {
-  gestures = [0, 2, 4, 6, 8, 10, 1, 3, 5, 7, 9].map(start => Gesture {
-    start: u8(start),
-    first: (:right, start % 4 < 2),
-    passes: if start % 2 == 0 { [] } else { [(:left, start % 4 >= 2)] },
-  })
-
-  with_tool(() => check_sheet(12, gestures, 12))
-}
-
-// One or two moves, which are a run if they're made more than once.
-data Stretch { first: Gesture, second: Gesture?, times: FewCycles }
-
-fn Stretch.gestures(self) -> List<Gesture> {
-  if @second is some(second) { [@first, second] } else { [@first] }
-}
-
-data Recipe {
-  strands: StrandCount,
-  set_up: List<Stretch>,
-  cycle: (Stretch, List<Stretch>),
-  finish: List<Stretch>,
-}
-
-// The set-up, the cycle and the finish, with up to two stretches in each.
-fn Recipe.parts(self) -> List<List<Stretch>> {
-  [copy @set_up.first_items(2), [@cycle.0] + @cycle.1.first_items(1), copy @finish.first_items(2)]
-}
-
-fn Recipe.source(self, in_full: Bool) -> Text {
-  var lines: List<Text> = ["colors: {palette[..@strands].join(", ")}"]
-  for at, stretches in @parts() {
-    if not stretches.is_empty() { lines.push(["set-up:", "cycle:", "finish:"][at]) }
-    for stretch in stretches {
-      moves = stretch.gestures().map(gesture => gesture.perform(@strands).0)
-      if in_full or stretch.times == 1 {
-        for _ in 0..stretch.times { lines.extend(moves) }
-      } else {
-        lines.push("{stretch.times} times:\n{moves.join("\n")}\nend")
-      }
-    }
-  }
-
-  lines.join("\n")
-}
-
-// Makes every move on a row of ribbons, and expects a picture of each the first time that it's
-// made.
-fn check_recipe(recipe: Recipe, cycles: Int) {
-  result = run_command("- --cycles {cycles}", input: recipe.source(false))
-  expect result.exit_code == 0
-
-  top = List.filled_by(recipe.strands, strand => strand + 1)
-  var numbers = copy top, all = List<Crossing>(), steps = List<Seen>(), runs = List<List<Int>>()
-  for at, stretches in recipe.parts() {
-    for round in 0..if at == 1 { cycles } else { 1 } {
-      for stretch in stretches {
-        var pictured = List<Int>()
-        for time in 0..stretch.times {
-          for gesture in stretch.gestures() {
-            (_, made) = gesture.perform(recipe.strands)
-            if round == 0 and time == 0 {
-              in_hand = Int(gesture.start) % recipe.strands
-              steps.push(Seen {
-                numbers,
-                marked: [in_hand],
-                stories: stories(recipe.strands, made),
-              })
-
-              pictured.push(steps.size)
-            }
-
-            numbers = row_after(numbers, made)
-            all.extend(made)
-          }
-        }
-
-        if round == 0 and stretch.times > 1 { runs.push(pictured) }
-      }
-    }
-  }
-
-  seen = look_at(result.stdout)
-  expect seen[0].numbers == top and seen[0].stories == stories(recipe.strands, cancel.cancel(all))
-  expect seen[1..] == steps
-  expect barred_steps(result.stdout) == runs
-}
-
-test "a whole recipe's sheet shows what the hands make" (recipe: Recipe, cycles: FewCycles)
-    with scenarios {
-  set_time_limit(120s)
-  with_tool(() => check_recipe(recipe, cycles))
-}
-
-test "a run gives the same plait and report as its moves written out in full" (
-  recipe: Recipe,
-  cycles: FewCycles,
-) with scenarios {
-  set_time_limit(120s)
-  with_tool(() => {
-    short = run_command("- --cycles {cycles}", input: recipe.source(false))
-    full = run_command("- --cycles {cycles}", input: recipe.source(true))
-    expect short.exit_code == 0 and full.exit_code == 0 and short.stderr == full.stderr
-    expect plait_in(short.stdout) == plait_in(full.stdout)
-  })
-}
-
-test "step numbers change neither the picture nor the report" (
-  recipe: Recipe,
-  picks: [(u16, u8); 8],
-) with scenarios {
-  set_time_limit(120s)
-  forms: List<Text> = ["", "N ", "N\t", "N. ", "N) ", "N: ", "Step N ", "STEP N: "]
-  plain = recipe.source(false)
-  var numbered = ""
-  for at, line in plain.lines() {
-    (number, form) = picks[at % picks.size]
-    label = forms[Int(form) % forms.size].replace("N", "{Int(number) % 999 + 1}")
-    numbered.add("{if line.starts_with("strand") { label } else { "" }}{line}\n")
-  }
-
-  with_tool(() => {
-    result = run_command("- --cycles 2", input: plain)
-    expect result.exit_code == 0 and run_command("- --cycles 2", input: numbered) == result
-  })
-}
-
-test "each caption names one side at a time, and makes the same sheet when it's pasted" (
-  recipe: Recipe,
-) with scenarios {
-  set_time_limit(120s)
-  source = recipe.source(false)
-  with_tool(() => {
-    result = run_command("- --cycles 2", input: source)
-    var unused = captions(result.stdout), pasted = ""
-    for clause in unused.join(",").split(',') {
-      expect clause.count("left") + clause.count("right") <= 1
-    }
-
-    for line in source.lines() {
-      pasted.add(if line.starts_with("strand") { "{unused.remove(0)}\n" } else { "{line}\n" })
-    }
-
-    expect unused.is_empty() and run_command("- --cycles 2", input: pasted) == result
-  })
-}
-
-// The SVG of the first braid on a sheet, with its tags.
-fn plait_in(svg: Str) -> Text {
-  (_, some(rest)) = svg.cut_text("<g fill=\"none\">") else panic("there's a braid")
-  Text(rest.cut_text("</text>\n</g>").0)
-}
-
-test "the dashes are on the loose ribbon, wherever the set-up moved it" with scenarios {
-  place = each(2..=4)
-  rider = "left over 3\nleft over 1\nright over 3\nright over 1"
-  source =
-    "colors: {palette[..4].join(", ")}\nset-up:\nstrand {place} under strand 1\ncycle:\n{rider}"
-  with_tool(() => {
-    result = run_command("-", input: source)
-    expect result.stderr.contains("Loose: strand {place} ({palette[place - 1]}) always lies above")
-    expect look_at(result.stdout)[0].marked == [place - 1]
-  })
-}
-
 test "--cycles sets the length of the plait, and leaves the report alone" with scenarios {
   with_tool(() => {
     short = run_command("three --cycles 1")
@@ -790,13 +541,6 @@ test "a plait of more than 50,000 crossings is refused, and no picture is writte
       }
 
     expect read_file("p.svg") is none
-  })
-}
-
-test "a title can't add markup" with scenarios {
-  with_tool(() => {
-    svg = run_command("-", input: "title: <b>&\n" + everyday_plait).stdout
-    expect svg.contains("<title>&lt;b&gt;&amp;</title>") and not svg.contains("<b>")
   })
 }
 
