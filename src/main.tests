@@ -1,12 +1,9 @@
 // These tests run the real main on a simulated machine.
-import file_details
-import server/scenarios {
-  CommandResult, check_all_or_nothing, read_file, read_file_bytes, run_command, write_file,
-}
+import server/scenarios { CommandResult, read_file, run_command, write_file }
 
 pub const everyday_plait = "colors: red, gold, teal\nleft over 1\nright over 1\n"
 
-const everyday_report = """
+pub const everyday_report = """
   One cycle is 2 moves on 3 strands, and makes 2 crossings.
   The colors repeat after 3 cycles.
   Every strand is woven in.
@@ -39,77 +36,12 @@ pub fn with_tool(scene: fn()) {
   scenarios.run(main, autostart: false, files: [("three", everyday_plait)], scene)
 }
 
-test "the report on a three-strand plait" with scenarios {
-  with_tool(() => {
-    result = run_command("three")
-    expect result.exit_code == 0
-    expect result.stderr == everyday_report
-    expect run_command("-", input: everyday_plait) == result
-  })
-}
-
-test "two spellings of a color count as one" with scenarios {
-  with_tool(() => {
-    pattern = "colors: red, white, #F00, #ffffff\nleft over 1 under 1 over 1"
-    expect run_command("-", input: pattern).stderr.contains("The colors repeat after 2 cycles.")
-  })
-}
-
-test "the report counts the crossings that cancel" with scenarios {
-  with_tool(() => {
-    pattern = everyday_plait + "left over 2 back over 1\nright under 1\nleft under 1"
-    expect run_command("-", input: pattern).stderr.lines()[..3] == [
-      "One cycle is 5 moves on 3 strands, and makes 7 crossings.",
-      "2 crossings cancel within the cycle.",
-      "4 crossings cancel between cycles, so they hold nothing in.",
-    ]
-  })
-}
-
-// What the report says of loose strands, for these moves on four strands.
-fn verdict(moves: Str) -> List<Text> {
-  result = run_command("-", input: "colors: red, gold, teal, navy\n{moves}")
-  expect result.exit_code == 0
-  result.stderr.lines()
-    .filter(line => line.contains("Loose") or line.contains("woven"))
-    .map(line => Text(line))
-}
-
-test "loose strands are named" with scenarios {
-  with_tool(() => {
-    expect verdict("left over 1\nstrand 3 left over 1")
-      == ["Loose: 2 groups never cross each other: strands 1, 2 and 3; strand 4 (navy)."]
-    expect verdict("left over 3\nleft over 1\nright over 3\nright over 1")
-      == ["Loose: strand 1 (red) always lies above the rest."]
-    expect verdict("left under 3\nleft over 1\nright under 3\nright over 1")
-      == ["Loose: strand 1 (red) always lies beneath the rest."]
-    expect verdict(
-      "strand 2 right over 2\nleft over 2\nleft over 1\nstrand 3 left over 2\nright over 2\nleft over 1\nright under 1\nright under 1"
-    )
-      == [
-        "Loose: strands 1 and 2 always lie above the rest.",
-        "Loose: strands 3 and 4 always lie beneath the rest.",
-      ]
-  })
-}
-
-test "a strand that's only caught at the ends is loose, and the report says why" with scenarios {
-  with_tool(() => {
-    pattern = "colors: red, gold, teal\nright over 1\nleft over 1\nright under 1"
-    expect run_command("-", input: pattern).stderr.lines().last_items(3) == [
-      "2 crossings cancel between cycles, so they hold nothing in.",
-      "The colors repeat after 2 cycles.",
-      "Loose: 2 groups never cross each other: strands 1 and 3; strand 2 (gold).",
-    ]
-  })
-}
-
 const eight_colors: List<Text> = [
   "crimson", "gold", "teal", "navy", "plum", "tan", "white", "black",
 ]
 
 // Writes a pattern that has these moves from line 2 on, and runs the tool to save its picture.
-fn run_moves(strands: Int, moves: Str) -> CommandResult {
+pub fn run_moves(strands: Int, moves: Str) -> CommandResult {
   write_file("p.braid", "colors: {eight_colors[..strands].join(", ")}\n{moves}\n")
   run_command("p.braid -o p.svg")
 }
@@ -332,57 +264,12 @@ test "wordings that are close to refused ones still work" with scenarios {
   })
 }
 
-test "the report counts a run's moves as often as they're made" with scenarios {
-  moves = """
-    3 times:
-      Take the leftmost strand over one.
-      Take the rightmost strand over one.
-    end
-    Two times:
-      Take the leftmost strand over two.
-    End
-    """
-  with_tool(() => {
-    result = run_moves(3, moves)
-    expect result.exit_code == 0
-      and result.stderr.lines()[..2] == [
-        "One cycle is 8 moves on 3 strands, and makes 10 crossings.",
-        "The colors repeat after 3 cycles.",
-      ]
-  })
-}
-
 test "a run that's left open, or that holds another, is refused" with scenarios {
   (left, right) = ("Take the leftmost strand over one.", "Take the rightmost strand over one.")
   with_tool(() => {
     expect refusal(3, "{left}\n4 times:\n{right}").starts_with("braid: line 3: ")
     expect refusal(3, "2 times:\n{left}\n3 times:\n{right}\nend\nend")
       .starts_with("braid: line 4: ")
-  })
-}
-
-test "the six-strand loaf repeats after one cycle, and is woven" with scenarios {
-  with_tool(() => {
-    expect run_command("- -o p.svg", input: loaf(loaf_moves))
-      == CommandResult { stderr: loaf_report }
-  })
-}
-
-test "neither the set-up nor the finish weaves a strand in" with scenarios {
-  cycle = "Cycle:\nTake the leftmost strand over one.\nTake strand 3 to the left over one.\n"
-  with_tool(() => {
-    expect verdict("Setup:\nTake the leftmost strand over one, under one and over one.\n{cycle}")
-      == ["Loose: 2 groups never cross each other: strand 1 (red); strands 2, 3 and 4."]
-
-    finish = "finish:\n2 times:\nTake the rightmost strand over one and under two.\nend"
-    result =
-      run_command("- --cycles 2", input: "colors: crimson, gold, teal, navy\n{cycle}{finish}")
-    expect result.exit_code == 0
-      and result.stderr.lines()[1..] == [
-        "The finish is 2 moves, and makes 6 crossings.",
-        "The colors repeat after 3 cycles.",
-        "Loose: 2 groups never cross each other: strands 1, 2 and 3; strand 4 (navy).",
-      ]
   })
 }
 
@@ -497,17 +384,6 @@ test "a message counts every kind of line break" with scenarios {
   })
 }
 
-test "the picture is printed or saved" with scenarios {
-  with_tool(() => {
-    printed = run_command("three")
-    expect printed.stdout.starts_with("<svg ") and printed.stdout.ends_with("</svg>\n")
-    expect printed.stdout.contains(">The colors repeat after 3 cycles.</text>")
-    expect printed.stdout.contains(">9 cycles</text>")
-    expect run_command("three -o out.svg") == CommandResult { stderr: printed.stderr }
-    expect read_file("out.svg") == printed.stdout
-  })
-}
-
 test "--cycles sets the length of the plait, and leaves the report alone" with scenarios {
   with_tool(() => {
     short = run_command("three --cycles 1")
@@ -544,94 +420,6 @@ test "a plait of more than 50,000 crossings is refused, and no picture is writte
   })
 }
 
-const not_overwritten = CommandResult {
-  exit_code: 2,
-  stderr: "braid: --out won't overwrite a file that doesn't begin with <svg\n",
-}
-
-test "neither the pattern nor an earlier picture is lost to a mistake" with scenarios {
-  with_tool(() => {
-    expect run_command("three -o ./three") == not_overwritten
-    expect run_command("- -o three", input: "nonsense").exit_code == 1
-    expect read_file("three") == everyday_plait
-  })
-}
-
-test "a pattern that's piped in isn't saved over" with scenarios {
-  with_tool(() => {
-    expect run_command("- -o three", input: everyday_plait) == not_overwritten
-    expect read_file("three") == everyday_plait
-  })
-}
-
-test "neither another pattern nor one that's edited in a pipe is saved over" with scenarios {
-  challah = "colors: crimson, gold, teal, navy, plum\nTake the leftmost strand over two and under one.\nTake the rightmost strand over one.\n"
-  (command, input) =
-    each(("three -o five", ""), ("- -o three", everyday_plait.replace("gold", "navy")))
-  with_tool(() => {
-    write_file("five", challah)
-    expect run_command(command, input: input) == not_overwritten
-    expect read_file("three") == everyday_plait and read_file("five") == challah
-
-    expect run_command("five -o p.svg").stderr.contains("5 strands")
-  })
-}
-
-// How a file might begin: as a picture does, nearly so, or otherwise.
-const openings: List<Text> = [
-  "",
-  "<svg",
-  "<svg ",
-  "<sv",
-  "<SVG",
-  " <svg",
-  "\n<svg",
-  "\u{feff}<svg",
-  "<?xml?><svg",
-  everyday_plait,
-]
-
-test "--out replaces a file just if it's empty or begins as a picture does" (rest: List<u8>)
-    with scenarios {
-  set_time_limit(120s)
-  with_tool(() => {
-    file_details.make_symlink("old", "link")
-    picture = run_command("three --cycles 1").stdout
-    for opening in openings {
-      for held in [concat([opening]), concat([opening, rest]), concat([opening, everyday_plait])] {
-        for out in ["old", "link"] {
-          write_file("old", held)
-          result = run_command("three --cycles 1 -o {out}")
-          if held.is_empty() or held.starts_with("<svg") {
-            expect result.exit_code == 0 and read_file("old") == picture
-          } else {
-            expect result.exit_code == 2 and result.stderr.contains("overwrite")
-            expect read_file_bytes("old") == held
-          }
-        }
-      }
-    }
-  })
-}
-
-test "a file that can't be read to tell is left alone" with scenarios {
-  held = each("<svg/>", "notes")
-  with_tool(() => {
-    write_file("old", held)
-    file_details.chmod("old", 0o200)
-    result = run_command("three -o old")
-    expect result.exit_code == 2 and result.stderr.contains("overwrite")
-    expect read_file("old") == held
-  })
-}
-
-test "a kill, a power cut or a failing disk leaves the old picture or the new one" with scenarios {
-  with_tool(() => {
-    expect run_command("three -o out.svg --cycles 1").exit_code == 0
-    check_all_or_nothing("three -o out.svg --cycles 2")
-  })
-}
-
 test "each kind of trouble has its exit code" with scenarios {
   with_tool(() => {
     expect run_command("-", input: everyday_plait + "left over 3") == CommandResult {
@@ -647,53 +435,6 @@ test "each kind of trouble has its exit code" with scenarios {
     expect run_command("").exit_code == 2
     expect run_command("three -o no/folder.svg").exit_code == 3
     expect run_command("--help").stdout.contains("usage")
-  })
-}
-
-test "a color's name and its code count as one color" with scenarios {
-  source = "colors: red, midnight blue, rgb(255, 0, 0), #191970\nleft over 1 under 1 over 1\n"
-  with_tool(() => {
-    expect run_command("- -o p.svg", input: source) == CommandResult {
-      stderr: """
-        One cycle is 1 move on 4 strands, and makes 3 crossings.
-        The colors repeat after 2 cycles.
-        Every strand is woven in.
-
-        """,
-    }
-  })
-}
-
-test "a report has the set-up, both kinds of canceling and a loose strand, in that order"
-    with scenarios {
-  moves = "set-up:\nTake strand 3 over strand 1.\ncycle:\nleft under 3\nleft over 1\nright under 3\nright over 1"
-  with_tool(() => {
-    expect run_moves(4, moves) == CommandResult {
-      stderr: """
-        The set-up is 1 move, and makes 2 crossings.
-        One cycle is 4 moves on 4 strands, and makes 8 crossings.
-        2 crossings cancel within the cycle.
-        2 crossings cancel between cycles, so they hold nothing in.
-        The colors repeat after 3 cycles.
-        Loose: strand 3 (teal) always lies beneath the rest.
-
-        """,
-    }
-  })
-}
-
-test "two moves cancel across an unrelated move and a comment" with scenarios {
-  moves = "left over 1\nright over 1\n#3 left over 3\nstrand 2 left over 1"
-  with_tool(() => {
-    expect run_moves(4, moves) == CommandResult {
-      stderr: """
-        One cycle is 3 moves on 4 strands, and makes 3 crossings.
-        2 crossings cancel within the cycle.
-        The colors repeat after 2 cycles.
-        Loose: 3 groups never cross each other: strand 1 (crimson); strand 2 (gold); strands 3 and 4.
-
-        """,
-    }
   })
 }
 
