@@ -49,7 +49,8 @@ fn pause(between: [Text]) -> Int {
 // another strand, as in "and the left", "the back strand" or "the strand to the right".
 fn read_direction(edit words: Words, earlier: [Leg]) -> Side? {
   // A noun that comes first ends the phrase before, as in "over two strands".
-  lead = copy words.lead()[Int(words.is_at_noun())..]
+  var lead = copy words.lead()
+  if words.is_at_noun() { _ = lead.remove(0) }
   if lead.any(is_plural) { fail PhraseError.second_strand }
 
   (side, may_be_strand) = if words.skip("back") {

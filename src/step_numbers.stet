@@ -40,7 +40,8 @@ pub fn find(line: Str) -> Numbered? {
 type Meaning = step | strand | unclear
 
 // The rule for a bare number. It goes by what follows the number, and by whether the hand could
-// make the line's move if the number were a step's, and if it were a strand's.
+// make the line's move if the number were a step's, and if it were a strand's. The reading that
+// it chooses can still be refused, by `Reading.accept`.
 table meaning(follower: Follower, works_as_step: Bool, works_as_strand: Bool) -> Meaning {
   _             | true | true => :unclear
   :rest_of_move | _    | _    => :strand
