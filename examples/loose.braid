@@ -5,4 +5,4 @@ colors: crimson, gold, teal, navy, plum
 Take the leftmost strand over three.
 Take the leftmost strand over one.
 Take the second strand from the right over three.
-Take the fourth strand from the left to the left over one.
+Take the fourth strand from the left, and bring it to the left over one.
