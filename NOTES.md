@@ -23,8 +23,6 @@ None.
 
 ## Other rules
 Reading a pattern:
-- "Over strands 2" is refused, since it could be a slip for "strand 2" or for "2 strands".
-- A see-through color is refused, since it would hide which ribbon is on top.
 - `end` takes no full stop, though a move may.
 - `title:` may stand anywhere, even in a part or a run.
 - For moves above the first heading, the line at fault is the first of them. For a heading or a run

@@ -1,111 +1,122 @@
 # Braids from hand moves
 
-`braid` turns a short cycle of hand moves on three to twelve strands, with any set-up and finish, into
-an SVG: the smooth plait, and a picture of each step. It finds the color repeat, and any strands that
-never get woven in.
+`braid` draws a plait of three to twelve strands from the moves that your hands make. You write down the
+ribbons' colors and one cycle of moves, much as you'd say them to a pupil. It makes an SVG picture that
+shows the smooth plait and each step. It also tells you how soon the colors repeat, and whether any strand
+never gets woven in.
+
+## Drawing a plait
+
+This is a whole pattern. It's in the file examples/three.braid.
+
+    title: The everyday plait
+    colors: crimson, gold, teal
+
+    Take the leftmost strand over one.
+    Take the rightmost strand over one.
+
+Build the program once, and then give it the pattern:
 
     stet build -o braid
-    ./braid examples/five.braid -o five.svg
+    ./braid examples/three.braid -o three.svg
 
-That saves the picture, and reports on standard error:
+That saves the picture as three.svg, which you can open in a browser, and prints this report:
 
-    One cycle is 2 moves on 5 strands, and makes 4 crossings.
-    The colors repeat after 5 cycles.
+    One cycle is 2 moves on 3 strands, and makes 2 crossings.
+    The colors repeat after 3 cycles.
     Every strand is woven in.
 
-Without `-o` the SVG is printed, and `-` reads the pattern from standard input. The plait shows whole
-color repeats, unless you ask for a length from 1 to 1,000 cycles, as with `--cycles 4`. examples/ has
-more patterns: examples/loaf.braid has a set-up, and examples/loose.braid is one that falls apart.
-
-A plait may have 50,000 crossings before canceling, counting the set-up, every cycle that's drawn and
-the finish. A longer one is refused, and no picture is written. The default length isn't shortened to
-fit, but you can ask for fewer cycles with `--cycles`.
-
-`-o`, or `--out`, replaces an existing ordinary file only if it's empty or begins with `<svg`, as this
-program's pictures do. Any other is left as it was, even through a link, and so is one that can't be
-read to tell. New files, pipes and devices can be written. The rule can't guard a file that the shell
-writes by `>` or `>>`.
-
-It exits with 1 for a mistake in the pattern or a plait that's too long, 2 for a wrong option, a file
-that can't be read or one that it won't overwrite, and 3 if the picture can't be written. A loose plait
-is still drawn, and exits with 0.
-
-The search for loose strands has one limit: a strand that only comes free by sliding past a crossing
-of two others is reported as woven in. That can hide a plait that untangles completely. On three
-strands, `left over 2` three times and then `left under 2` three times twists a rope and untwists it,
-but the report says "Every strand is woven in."
+There are more patterns in examples/. examples/loaf.braid has a set-up, and examples/loose.braid is a
+plait that falls apart. If one of yours is refused, look it up under
+[When a pattern is refused](#when-a-pattern-is-refused). Before you rely on a report, read the
+[limits](#limits).
 
 ## Writing a pattern
 
-    # A line that starts like this is a comment.
-    title: Five-strand challah
-    colors: #c8452f, gold, ivory, teal, midnight blue
+The `colors:` line comes before the moves, and gives a color for each strand from left to right. A color
+is a CSS name such as `gold` or `midnight blue`, or a code such as `#c8452f` or `rgb(200, 69, 47)`. The
+title is optional. Each line after the colors is one move, and together they make one cycle, unless you
+add the parts or runs that are described below.
 
-    Take the leftmost strand over two and under one.
-    Take the rightmost strand over one.
+A line that begins with `#` is always a comment, even `#1 Take the leftmost strand over two.`
 
-`colors:` has a CSS color name or a code, such as `#c8452f` or `rgb(200, 69, 47)`, for each strand from
-left to right. The title is optional. Each line after that is one move, and together they make one cycle,
-unless you add the headings or runs that are described below.
+### Moves
 
-A line ends at a line feed, a carriage return, a vertical tab, a form feed, U+0085, U+2028 or U+2029,
-anywhere in a pattern. A carriage return followed by a line feed is one break. Messages count lines in
-the same way. A line that begins with `#` is always a comment, even `#1 Take the leftmost strand over two.`
+A move picks up one strand, and says what it goes over and under.
 
 | To | Write |
 |-|-|
 | take an outer strand inward | `Take the leftmost strand over two and under one.`, or just `left over 2 under 1` |
 | take an inner strand away from a side | `Take the second strand from the right over one.` |
-| choose the direction | `Take strand 3 to the left under two.` |
+| choose the direction | `Take strand 3 to the left under two.`, or just `strand 3 left under 2` |
 | set the direction apart | `Take the third strand from the right, and bring it to the left over one.` |
 | turn around partway | `Take the leftmost strand under two and back over one.` |
 | name the strand that's crossed | `Take strand 4 over strand 2.`, or `ribbon 4 over ribbon two` |
 
-**A bare number after `over` or `under` is a count.** `over 3` and `over three strands` both pass three
-strands. Recipes often mean strand 3 by "over 3", and for that you have to write `over strand 3`.
-
-The hand heads toward a named strand, and passes it and every strand on the way, all at that level.
-You needn't give a direction, and a count that follows carries on the same way unless it's turned.
-It's a mistake to give a direction that points away from the named strand, or to name the strand in
-hand or one that doesn't exist.
-
-A move takes one strand, so one that picks up `strands` or `ribbons` is refused. So is one with `left`
-or `right` between the number and the word `strand` or `ribbon`. For "the second right strand", write
-`the second from the right` or `the second strand from the right`.
-
-In a pick-up, a spelled number from `two` to `twelve` has to come straight after `strand` or `ribbon`.
-"Take two from the left" could mean two strands, so it's refused: for the second one, write `Take strand
-two from the left`. **A number in digits in a pick-up always names one strand, and is never a count,** so
-`2 from left over 2` moves just the second strand.
-
-A spelled `one` in a pick-up has to come straight after `strand` or `ribbon`, or straight before `from`,
-`strand from` or `ribbon from`. So `Take strand one to the right` and `Take the one from the right` work,
-but "Take the one to the right" and "Take one strand to the right" are refused.
-
-An ordinal can't be followed by a bare `left` or `right`, even after a comma. For "the second right",
-write `the second from the right` to count from that side, or `the second to the right` for a direction.
-
-Once a strand has passed another, write a direction as `back`, `to the left` or `to the right`. A bare
-`left` or `right` works only before the first pass, as in `strand 3 left under 2`. After it, that
-looks like a second move on the line, and is refused.
-
-A direction goes before its `over` or `under`, so `over one to the left, then under one` is refused
-unless the strand was going left anyway.
-
-`strand 3 from right to left` is refused, since `from the right` counts the strands from that side. So is
-`from the right to the left`, with either `the` or both, even after an ordinal. Write `to the left` for
-just a direction. `From the right, to the left`, with its comma, counts from the right, and `from the left
-to the right` needs no comma.
-
-A direction that could be a second strand is refused too, as in `and the right`, `the back strand` or
-`then take the strand to the right`. Each `over` or `under` needs its count or strand straight after it.
-
 A move numbers the strands from the left, as they lie when that move begins. The report and the tags
 in the pictures number them by where they started, before any set-up.
 
-Each step's caption is the program's own wording of the move, and can be pasted as a move. An inner
-strand's sets the direction apart: "Take the third strand from the left, and bring it to the left over
-one." `it` is read only in `bring it to`, straight after the pick-up.
+**A bare number after `over` or `under` is a count.** `over 3` and `over three strands` both pass three
+strands. Recipes often mean strand 3 by "over 3", and for that you have to write `over strand 3`.
+
+**A number in digits in a pick-up always names one strand, and is never a count.** So `2 from left over 2`
+moves just the second strand.
+
+When you name the strand that's crossed, the hand heads toward it, and passes it and every strand on the
+way, all at that level. You needn't give a direction, and a count that follows carries on the same way
+unless you turn it.
+
+Each step's caption is the program's own wording of the move, so it shows you how the move was understood.
+You can paste any caption into a pattern as a move.
+
+### Parts: a set-up and a finish
+
+    title: Six-strand loaf
+    colors: crimson, crimson, crimson, ivory, ivory, ivory
+
+    set-up:
+    Take strand 6 over strand 1.
+
+    cycle:
+    Take strand 2 over strand 6.
+    Take strand 1 over strand 3.
+    Take strand 5 over strand 1.
+    Take strand 6 over strand 4.
+
+The headings `set-up:` (or `setup:`), `cycle:` and `finish:` divide the moves into parts, and may be in any
+letter case. The plait is the set-up once, the cycles, and the finish once, and its heading says which of
+them it shows. The loaf's report is:
+
+    The set-up is 1 move, and makes 5 crossings.
+    One cycle is 4 moves on 6 strands, and makes 12 crossings.
+    The colors repeat after 1 cycle.
+    Every strand is woven in.
+
+A finish adds a line like the set-up's, just before the color repeat. The color repeat is the fewest cycles
+that bring back the order in which the set-up leaves the colors. Only the cycle weaves a strand in, since
+the set-up and the finish hold just the ends.
+
+In any plait, crossings that undo each other are canceled, and independent ones are packed side by side.
+That happens across the joins between parts too, but the report's lines on canceling are about the cycle
+alone.
+
+The steps are numbered straight through, under a heading for each part. The cycle's pictures start where
+the set-up leaves the ribbons, and the finish's start where the last cycle that's drawn leaves them.
+
+### Runs
+
+    3 times:
+      Take the leftmost strand over one.
+      Take the rightmost strand over one.
+    end
+
+The moves of a run are made that many times in all, and the plait and the report are the same as if they
+were written out in full. The count is 2 to 100 in digits, or `two` to `twelve`. The count, `times` and
+`end` may be in any letter case. A run may be in any part, or in a pattern without headings, and you
+needn't indent it.
+
+A run's moves are pictured once, as first made, beside a bar and under a note such as "Repeat steps 1
+to 2. Make them 3 times in all." The next picture starts where the whole run leaves the ribbons.
 
 ### Step numbers
 
@@ -122,88 +133,119 @@ The number is only your label, and works in any part or run. Numbers may repeat,
 be left off some moves. The sheet numbers its step pictures straight through from 1, and messages give
 the line of the pattern.
 
-Only a move takes a step number. It's a mistake to put one before a heading, a run's opening line, `end`,
-`title:` or `colors:`, or to put nothing after it.
-
 **A bare number at the start of a line can also name a strand,** as it does in `2 from left over 2`.
-Before `left` or `right` it could be either. If the line can be made both ways, as `2 right over 1` can,
-it's refused: write `2. right over 1` for the rightmost strand, or `strand 2 right over 1` for the second.
-Otherwise it's read the one way that works, so `1 left over 1` is step 1, since strand 1 can't go left.
+Before `left` or `right` it could be either. If the line can be made both ways, it's refused. Otherwise
+it's read the one way that works, so `1 left over 1` is step 1, since strand 1 can't go left.
+
+That can hide a mistake. `left over 1 back under 2` runs off the edge, but `4 left over 1 back under 2`
+moves strand 4 of five. A number with a mark, such as `4.`, is always a step number.
+
+## When a pattern is refused
+
+The program refuses a mistake, or a wording that could mean two things, and draws nothing. Its message
+names the line at fault, if there is one. The examples here are on six strands.
+
+### Picking up a strand
+
+| This is refused | Because | Write instead |
+|-|-|-|
+| `Take the two left strands over one.` | A move takes one strand, so it can't pick up "strands" or "ribbons". | Give each strand a move of its own. |
+| `Take two from the left over one.` | It could mean two strands. A spelled number from "two" to "twelve" has to come straight after "strand" or "ribbon". | `Take strand two from the left over one.` |
+| `Take the one to the right over one.` or `Take one strand to the right over one.` | It could mean any strand. "One" has to come straight after "strand" or "ribbon", or straight before "from", "strand from" or "ribbon from". | `Take strand one to the right over one.` or `Take the one from the right over one.` |
+| `Take the second right strand over one.` or `Take the second from the right strand over one.` | "Left" or "right" can't come between the number and "strand" or "ribbon". | `Take the second strand from the right over one.` |
+| `Take the second right over one.` | The side could be where to count from, or where to go. An ordinal can't be followed by a bare "left" or "right", even after a comma. | `Take the second from the right over one.` or `Take the second to the right over one.` |
+| `Take strand 3 from right to left over one.` | "From the right" counts the strands from that side. This is refused with either "the" or both, even after an ordinal. "From the left to the right" is accepted. | For just a direction, `Take strand 3 to the left over one.` To count from the right, add a comma: `Take strand 3 from the right, to the left over one.` |
+
+### Going over and under
+
+| This is refused | Because | Write instead |
+|-|-|-|
+| `Take strand 3 over one.` | An inner strand could go either way. | `Take strand 3 to the left over one.` |
+| `left over 6` | The strand would run off the edge. | `left over 5` or `left over strand 6` |
+| `left over 2, left under 1` | It looks like two moves. A bare "left" or "right" is a direction only before the first pass. | Give each move its own line, or turn the strand with `left over 2, back under 1` or `left over 2, to the left under 1`. |
+| `Take the left and the right over one.`, `left over 2, the back strand under 1` or `left over 2, then take the strand to the right over 1` | The direction could be a second strand. | Give each move its own line, or write the direction as just "back", "to the left" or "to the right". |
+| `Take strand 3 from the left over one to the left, then under one.` | A direction goes before its "over" or "under". A late one is accepted only if the strand was going that way anyway. | `Take strand 3 to the left over one, then under one.` |
+| `left over, then under 1` | Each "over" or "under" needs its count or strand straight after it. | `left over 1, then under 1` |
+| `left over strands 2` | It could be a slip for a strand or for a count. | `left over strand 2` or `left over 2 strands` |
+| `Take strand 3 to the right over strand 1.` | The direction points away from the named strand. | `Take strand 3 over strand 1.` |
+| `Take strand 3 over strand 3.` or `Take strand 3 over strand 7.` | A strand can't cross itself, or one that doesn't exist. | Name another strand, counting as they lie when the move begins. |
+| `Take strand 1 over strand 3, and bring it to the left under one.` | "It" could be the strand that was passed. That word is read only in "bring it to", straight after the pick-up. | `Take strand 1 over strand 3, and back under one.` |
+
+### Numbers at the start of a line
+
+| This is refused | Because | Write instead |
+|-|-|-|
+| `2 right over 1` | The move can be made whether the 2 numbers the step or the strand. | `2. right over 1` for the rightmost strand, or `strand 2 right over 1` for the second. |
+| `Second, take the strand from the left over one.` or `2,right over 1` | The number may only count the step. The whole rule is below. | `2. Take the leftmost strand over one.` for a step, or `Second strand from the left over one.` for a strand. |
+| `2. 3 times:`, `2. end` or `Step 2:` | Only a move takes a step number. A heading, a run's opening line, "end", "title:" and "colors:" take none, and a number can't stand alone. | Leave the number off. |
 
 Apart from its step number, a move can't open with a number that's followed by a comma, `take`, `bring`,
-`the`, `and` or `then`, since that number may only count the step. It makes no difference whether it's in
-digits, spelled or an ordinal, or comes after a step number or an opening `and` or `then`. So `Second,
-take the strand from the left over one.` and `2,right over 1` are refused. Write `2.` for a step number,
-or name the strand as in `Second strand from the left over one.` or `strand 2 right over 1`.
+`the`, `and` or `then`. It makes no difference whether that number is in digits, spelled or an ordinal, or
+whether it comes after a step number or any mix of `and`, `then` and commas.
 
-### A set-up and a finish
+### Colors, parts and runs
 
-    title: Six-strand loaf
-    colors: crimson, crimson, crimson, ivory, ivory, ivory
+| This is refused | Write instead |
+|-|-|
+| A see-through color, which would hide which ribbon is on top | Use a solid color. |
+| A move, a heading or a run above the colors | Put the `colors:` line first. |
+| A move on the same line as a heading or a run's count | Put the moves on the lines below. |
+| A heading that's given twice, or out of order | Give each at most once, in the order `set-up:`, `cycle:`, `finish:`. |
+| Headings with no `cycle:` among them | Put the moves that repeat under `cycle:`. |
+| A move above the first heading | Put it under the heading of its part. |
+| A part or a run with no moves | Give it a move, or remove it. The message names the line that opened it. |
+| A run that's never closed | Add `end` below its last move. The message names the line that opened it. |
+| A heading or another run inside a run | Close the run first, or write the inner run's moves out in full. |
 
-    set-up:
-    Take strand 6 over strand 1.
+## The command
 
-    cycle:
-    Take strand 2 over strand 6.
-    Take strand 1 over strand 3.
-    Take strand 5 over strand 1.
-    Take strand 6 over strand 4.
+    braid PATTERN [-o FILE] [--cycles N]
 
-After the colors, the headings `set-up:` (or `setup:`), `cycle:` and `finish:` may each stand alone on a
-line, once, in that order. A pattern with any heading needs `cycle:`, has no move above its first
-heading, and has a move in each part that it names.
+`PATTERN` is a file, or `-` to read the pattern from standard input. A line of it ends at a line feed, a
+carriage return, a vertical tab, a form feed, U+0085, U+2028 or U+2029. A carriage return followed by a
+line feed is one break. Messages count lines in the same way.
 
-The plait is the set-up once, the cycles, and the finish once, and its heading says which of them it
-shows. Crossings cancel and pack across the joins too. `--cycles` and the default length count only the
-cycles. The loaf's report is:
+`--cycles` asks for a length from 1 to 1,000 cycles. Without it, the plait shows whole color repeats.
+Neither length counts the set-up or the finish.
 
-    The set-up is 1 move, and makes 5 crossings.
-    One cycle is 4 moves on 6 strands, and makes 12 crossings.
-    The colors repeat after 1 cycle.
-    Every strand is woven in.
+`-o`, or `--out`, saves the picture, which is otherwise printed. The report goes to standard error either
+way. An existing ordinary file is replaced only if it's empty or begins with `<svg`, as this program's
+pictures do, **even if another program drew it.** Any other is left alone, even through a link, and so is
+one that can't be read to tell. New files, pipes and devices can be written.
 
-A finish adds a line like the set-up's, just before the color repeat. The lines on canceling are about
-the cycle alone. The color repeat is the fewest cycles that bring back the order in which the set-up
-leaves the colors. Only the cycle weaves a strand in, since the set-up and the finish hold just the ends.
+| Exit code | Meaning |
+|-|-|
+| 0 | The plait was drawn, even if it's loose. |
+| 1 | The pattern has a mistake, or its plait is too long. |
+| 2 | An option is wrong, a file can't be read, or `--out` names one that it won't overwrite. |
+| 3 | The picture can't be written. |
 
-The steps are numbered straight through, under a heading for each part. The cycle's pictures start where
-the set-up leaves the ribbons, and the finish's start where the last cycle that's drawn leaves them.
+## Limits
 
-### Runs
+**The report can miss a loose strand.** A strand that only comes free by sliding past a crossing of two
+others is reported as woven in. That can hide a plait that untangles completely. On three strands,
+`left over 2` three times and then `left under 2` three times twists a rope and untwists it, but the report
+says "Every strand is woven in."
 
-    3 times:
-      Take the leftmost strand over one.
-      Take the rightmost strand over one.
-    end
+**A plait may have 50,000 crossings** before canceling, counting the set-up, every cycle that's drawn and
+the finish. A longer one is refused, and no picture is written. The default length isn't shortened to
+fit, but you can ask for fewer cycles with `--cycles`.
 
-The moves of a run are made that many times in all, and the plait and the report are the same as if
-they were written out in full. The count is 2 to 100 in digits, or `two` to `twelve`. A run needs a move,
-and can't hold a heading or another run. It may be in any part, or in a pattern without headings, and
-you needn't indent it.
+**Only `--out` guards your files.** The program can't guard a file that the shell writes by `>` or `>>`.
+Nor does it guard what another program puts in the file between its look and the end of its save.
 
-A run's moves are pictured once, as first made, beside a bar and under a note such as "Repeat steps 1
-to 2. Make them 3 times in all." The next picture starts where the whole run leaves the ribbons.
+## What's proved
 
-Headings, counts, `times` and `end` may be in any letter case. A mistake's message names the line at
-fault, if there is one. For an empty part, or an empty or unclosed run, that's the line that opened it.
+These rules are proved for three to twelve strands and any moves. Apart from the one on step numbers, they
+start from the pattern as the program has read it.
 
-## What's proved, and what's tested
-
-The proofs start from the pattern as the program has read it. Reading it is only tested, and so are the
-drawing and the report's words.
-
-Proved, for three to twelve strands and any moves:
 - **Moves.** The strand that's picked up goes over and under exactly the strands that the move says, in
   order, and nothing else crosses. A move that has been understood is refused exactly when it would run
-  off the edge. A hand that heads for a named strand passes that strand last. Keeping track of where it
-  sets off from is only tested.
+  off the edge. From wherever it sets off, a hand that heads for a named strand passes that strand last.
 - **Step numbers.** If the words after a step number make a move, the line is read as that move or
   refused. Likewise, a move that begins with its strand's number, such as `2 from left over 2`, is read
-  as that move or refused. This doesn't cover a move with a mistake in it, which a bare number can hide:
-  `left over 1 back under 2` runs off the edge, but `4 left over 1 back under 2` moves strand 4 of five.
-  Finding the number, which lines are refused, and that the picture and the report come out the same,
-  are only tested.
+  as that move or refused. This doesn't cover a move with a mistake in it, which
+  [a bare number can hide](#step-numbers).
 - **Runs.** A run makes the same crossings as its moves written out in full, and counts as the same
   number of moves and crossings.
 - **Canceling** only strikes out pairs that immediately undo each other, and leaves no such pair. No
@@ -222,32 +264,36 @@ Proved, for three to twelve strands and any moves:
   join. It has as many cycles as `--cycles` asks for, or else a whole number of color repeats. Working
   it out always ends, including the searches for the repeat and for loose strands.
 - **The limit.** No plait is worked out that has more than 50,000 crossings before canceling, and with
-  `--cycles` no other is refused. That the default length is refused only when it's too long, and that
-  a refusal is prompt, are only tested.
+  `--cycles` no other is refused.
 - **Saving.** Nothing is saved if the pattern is refused or its plait is too long, and no file is saved
   but the one that `--out` names. An existing ordinary file is replaced only after it has been seen to be
-  empty or to begin with `<svg`, whichever program made it. What another program puts there between that
-  look and the end of the save isn't guarded. That the picture does get saved, and the exit codes, are
-  only tested.
+  empty or to begin with `<svg`.
 
 The proofs hold as long as the program doesn't crash or run out of memory. Indexes and sums are checked
 as it works, and so is that every crossing still lies between two of the plait's strands after canceling
 and packing.
 
-Only tested:
-- Reading a pattern: what a move's words mean, which color a name stands for, each run's count, and that
-  every move is kept, in order, in the right part and run. Moves in many wordings are compared with a
-  model of a hand on a row of strands. Every arrangement of up to six headings, moves, run openings and
-  `end`s is compared with the rules, and each kind of line break with a line feed.
-- The captions: that each can be pasted as the move that it pictures, and that none is cut off or
-  overlaps anything, going by an estimate of a wide font.
-- The drawing. The tests read the SVG that the command saves, follow each ribbon from tag to tag in the
-  plait and in every step, and compare the one that's seen at each crossing with what the hands did.
-  They also read which steps each run's bar stands beside. They use their own reader of SVG, and not a
-  browser.
-- The report's words and numbers, and the order of its layers.
-- That each crossing is packed as high as it can go, and that the default length is the least that
-  gives 18 rows.
-- That a crash or a failing disk leaves the old picture or the new one.
+## What's only tested
 
-Loose strands are also compared with trying every way to split up to twelve strands in two.
+- **Reading a pattern.** Tests check what a move's words mean, where the hand is when it sets off for a
+  named strand, which color a name stands for, each run's count, and that every move is kept, in order,
+  in the right part and run. Moves in many wordings are compared with a model of a hand on a row of
+  strands. Every arrangement of up to six headings, moves, run openings and `end`s is compared with the
+  rules, and each kind of line break with a line feed.
+- **Step numbers.** Tests check that the number is found, which lines are refused, and that the picture
+  and the report come out the same.
+- **The captions.** Tests check that each can be pasted as the move that it pictures, and that none is cut
+  off or overlaps anything, going by an estimate of a wide font.
+- **The drawing.** Tests read the SVG that the command saves, follow each ribbon from tag to tag in the
+  plait and in every step, and compare the one that's seen at each crossing with what the hands did.
+  They also read which ribbons are dashed, and which steps each run's bar stands beside. They use their
+  own reader of SVG, and not a browser.
+- **The report.** Tests check its words and numbers, and the order of its layers.
+- **The plait's length.** Tests check that each crossing is packed as high as it can go, and that the
+  default length is the least that gives 18 rows. They also check that it's refused only when it's too
+  long, and that a refusal is prompt.
+- **Saving.** Tests check the exit codes, that the picture does get saved, and that a crash or a failing
+  disk leaves the old picture or the new one.
+
+As a check on their proof, loose strands are also compared with trying every way to split up to twelve
+strands in two.
