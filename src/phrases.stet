@@ -75,7 +75,7 @@ fn read_direction(edit words: Words, earlier: [Leg]) -> Side? {
   side
 }
 
-pub fn read(edit words: Words, strands: StrandCount) -> Move {
+pub fn parse(edit words: Words, strands: StrandCount) -> Move {
   claim if succeeds { 0 <= result.start < strands }
 
   pickup = pickups.read(edit words, strands)

@@ -2,12 +2,12 @@ import ./caption { describe }
 import ./helpers { pattern_with }
 import ./wording_helpers { problem_with }
 
-fn parse(phrase: Str, strands: StrandCount) -> Move {
+fn move_from(phrase: Str, strands: StrandCount) -> Move {
   pattern_with(strands, phrase).cycle.passages[0].steps[0].move
 }
 
 // Parses a move on five strands, and words it again.
-fn reworded(phrase: Str) -> Text { describe(parse(phrase, 5), 5) }
+fn reworded(phrase: Str) -> Text { describe(move_from(phrase, 5), 5) }
 
 test "a move can be a sentence or a shorthand" {
   phrase = each(
@@ -17,7 +17,7 @@ test "a move can be a sentence or a shorthand" {
     "the first from the left over 2, to the right under 1",
   )
 
-  expect parse(phrase, 5) == Move {
+  expect move_from(phrase, 5) == Move {
     start: 0,
     legs: [
       Leg { toward: :right, level: :over, count: 2 },
@@ -107,5 +107,5 @@ test "a described move reads back the same" (
   }
 
   if move.legs.is_empty() { return }
-  expect parse(describe(move, strands), strands) == move
+  expect move_from(describe(move, strands), strands) == move
 }

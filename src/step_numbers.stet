@@ -142,7 +142,7 @@ type Outcome = made(Step) | refused(message: Text)
 fn Reading.of(phrase: Str, strands: StrandCount) -> Reading {
   var words = Words(phrase)
   outcome: Outcome = {
-    move = phrases.read(edit words, strands)
+    move = phrases.parse(edit words, strands)
     :made(Step { move, crossings: move.expand(strands) })
   } catch e {
     match e {
